@@ -1,0 +1,25 @@
+# Notes
+
+## Open questions
+- **Does a fix that names one copy count for the others?** Here it does: a bug in any copy is taken
+  to be a bug in the original and in all its copies. A fix for one botched backport is therefore
+  offered to every branch that has the change. Its reason shows which patch it names.
+- **Is a repair still wanted once somebody has undone it?** Here it is, since the bug that it fixed
+  is back, and the records don't say whether a reversal was meant for all branches. The repair is
+  listed, with its reversals as a warning. To withdraw it for good, retract its `fixes` link. Until
+  then, a reversal that is also recorded as fixing that repair keeps a branch flagged either way.
+- **Can one patch copy or undo several different changes,** as a squashed backport does? Here it
+  can't, and the second link is refused. Record one patch for each part, such as `abc123.1`.
+
+## Rules that must always hold
+1. My branch is flagged only for a bug whose cause is in effect on it. Any other repair on my list
+   is there because one above it would bring a bug in.
+2. No repair that I lack is left off my list, whichever copies the records name, and however long
+   the chain of repairs is.
+3. A patch that I've undone counts as absent, and undoing that reversal restores it.
+4. Each missing repair is on my list once, and nothing that I already have is on it.
+5. I can apply my list from the top: a repair comes after the missing repairs that it fixes.
+6. Only I, or staff, can change what my branch is recorded to have.
+7. The records never contradict themselves: no patch comes after itself, or makes two changes.
+
+## Other rules
