@@ -1,0 +1,71 @@
+// Who is calling, and which rows they may reach. A statement takes each table from one of these
+// functions.
+
+import json { Json }
+import keys
+import sql { Row }
+import server/auth
+import server/http { MaybeStaff, SignedIn, Staff }
+import server/row_ids { Id }
+import server/tables
+
+// ## Callers
+
+// In order of rank, since the library knows a role by its number.
+pub type Role = member | staff
+pub Role is Json
+pub Role is Row
+
+// The first migration adds this account, which is staff.
+const admin_id: Str = "1"
+
+data TokenOwner is Row { id: Int, role: Role }
+
+pub fn account_id(user: SignedIn<Text>) -> Int {
+  user.id.to_int() else panic("sign_in only returns the ids of accounts")
+}
+
+// The admin's token is a setting. Every other is stored, as its hash.
+pub fn sign_in(request: http.SignInRequest, admin_token: keys.Key) -> auth.SignIn<Text> {
+  proof = auth.verify_key("ADMIN_TOKEN", request.bearer(), admin_token) catch e {
+    return auth.key_unavailable(e)
+  }
+
+  if proof is not none {
+    return auth.by_proof_lookup(proof, _ => :found(copy admin_id, Int(Role.staff)))
+  }
+
+  auth.by_hash(request.bearer(), hash => {
+    owner = Accounts.whole().find_by_token<TokenOwner>("token_hash", hash) else return :unknown
+    :found("{owner.id}", Int(owner.role))
+  })
+}
+
+// ## Accounts
+
+pub type Accounts {}
+
+Accounts is tables.OfMember {
+  name = "account"
+  member_column = "id"
+}
+
+pub fn accounts_for_staff(staff: Staff<Text>) -> sql.Writable<Accounts, sql.Everyone> {
+  Accounts.whole().for_staff(staff)
+}
+
+// ## Patches
+// Everyone who is signed in is a contributor, and they all share these records.
+
+pub type Patches {}
+
+Patches is tables.Shared {
+  name = "patch"
+  fixed = ["id", "recorded_by"]
+}
+
+pub Patches is row_ids.Table {
+  fn column() -> row_ids.Column { Patches.whole().ids_in("id") }
+}
+
+pub fn patches() -> sql.Writable<Patches, sql.Everyone> { Patches.rows() }
