@@ -23,3 +23,8 @@
 7. The records never contradict themselves: no patch comes after itself, or makes two changes.
 
 ## Other rules
+- A link has to name recorded patches. Ids are compared exactly, so a short hash isn't the long one.
+- A link is refused if it would make a change its own fix, as when a copy of a patch also fixes it.
+- A link belongs to whoever first recorded it. Retracting it is refused if that would leave some
+  patch with two sources that disagree, so retract that patch's second link first.
+- A patch is never deleted, and its subject doesn't change.

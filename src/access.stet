@@ -69,3 +69,18 @@ pub Patches is row_ids.Table {
 }
 
 pub fn patches() -> sql.Writable<Patches, sql.Everyone> { Patches.rows() }
+
+pub type Links {}
+
+Links is tables.Shared {
+  name = "link"
+  fixed = ["patch", "kind", "target", "recorded_by"]
+}
+
+pub fn links() -> sql.Rows<Links> { Links.rows().read_only() }
+
+// A member may only add and retract links in their own name. Staff may retract anyone's.
+pub fn writable_links(user: MaybeStaff<Text>) -> sql.Writable<Links, sql.Everyone> {
+  if user.staff is not none { return Links.rows() }
+  Links.rows().restrict_to("recorded_by = {account_id(user.caller)}")
+}

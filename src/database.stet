@@ -33,5 +33,22 @@ pub Migrations is db.Schema {
           recorded_by bigint not null references account)
         """,
     ),
+    db.step(
+      "create_link",
+      """
+        -- The change that a patch makes follows from its links. links.stet keeps it up to date.
+        alter table patch add base text collate "C" references patch, add is_reversal boolean;
+        update patch set base = id, is_reversal = false;
+        alter table patch alter base set not null, alter is_reversal set not null;
+        create index patch_by_base on patch (base);
+        create table link (
+          patch text collate "C" not null references patch,
+          kind text not null check (kind in ('fixes', 'copies', 'undoes')),
+          target text collate "C" not null references patch,
+          recorded_by bigint not null references account,
+          primary key (patch, kind, target));
+        create index link_by_target on link (target, kind)
+        """,
+    ),
   ]
 }

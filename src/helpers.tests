@@ -21,5 +21,18 @@ pub fn post_patch(client: TestClient, id: Str) -> Reply {
   client.post("/patches", json.object().text("id", id).text("subject", "About {id}").finish())
 }
 
+// Takes a link as a sentence, such as "b fixes a".
+pub fn link_path(sentence: Str) -> Text { "/patches/{sentence.replace(" ", "/")}" }
+
+// Takes patches and links, as in "a, b fixes a", and records each patch that's new.
+pub fn record(client: TestClient, sentences: Str) {
+  for part in sentences.split(',') {
+    sentence = part.trim()
+    (id, link) = sentence.cut(' ')
+    if client.get("/patches/{id}").status() == 404 { expect post_patch(client, id).status() == 201 }
+    if link is not none { expect client.put(link_path(sentence), "").status() == 204 }
+  }
+}
+
 // Such as "409 patch_exists".
 pub fn refusal(reply: Reply) -> Text { "{reply.status()} {reply.text_at("code")}" }

@@ -1,28 +1,124 @@
-// Contributors record patches.
+// Contributors record patches, and link them to the patches that they fix, copy or undo.
 import error
 import json { Json }
 import sql { Row }
 import server/db { Tx }
-import server/http { Created, SignedIn }
+import server/http { Created, MaybeStaff, SignedIn }
 import server/row_ids { Id }
 import server/verbs { Verbs }
 import ./access { Patches }
+import ./changes { Change }
+import ./links { Kind, Link }
 import ./names { PatchId }
 
-pub fn add_routes(edit router: http.Router<Text>) { router.change("POST /patches", add_patch) }
+pub fn add_routes(edit router: http.Router<Text>) {
+  router.change("POST /patches", add_patch)
+  router.query("GET /patches/:id", show_patch)
+  router.change("PUT /patches/:id/:kind/:target", add_link)
+  router.change("DELETE /patches/:id/:kind/:target", retract_link)
+}
+
+pub data Patch is Row { id: Text, subject: Text, change: Change }
+
+// Fails with 404 if there's no such patch.
+pub fn find(edit tx: Tx, id: Str) -> Patch { error.found(tx.find<Patch>(access.patches(), id)) }
+
+// The refusal for a field of a request's body that names a patch which nobody has recorded.
+pub fn unknown_patch(field: Str) -> error.Error {
+  error.with_field(error.new(422, "That patch isn't recorded.", code: "unknown_patch"), field)
+}
 
 type Subject = Text where 1 <= it.char_count() <= 1000
+type Targets = List<PatchId> where it.size <= 100
 
-data NewPatch is Json { id: PatchId, subject: Subject }
+data NewPatch is Json {
+  id: PatchId,
+  subject: Subject,
+  fixes: Targets = [],
+  copies: PatchId? = none,
+  undoes: PatchId? = none,
+}
+
 data Added is Json, Row { id: Id<Patches> }
 
-fn add_patch(user: SignedIn<Text>, edit tx: Tx, new: NewPatch) -> Created<Added> {
+fn add_patch(user: MaybeStaff<Text>, edit tx: Tx, new: NewPatch) -> Created<Added> {
   added = tx.execute_one<Added>("""
-    insert into {access.patches()} (id, subject, recorded_by)
-    values ({new.id}, {new.subject}, {access.account_id(user)})
+    insert into {access.patches()} (id, subject, base, is_reversal, recorded_by)
+    values ({new.id}, {new.subject}, {new.id}, false, {access.account_id(user.caller)})
     on conflict (id) do nothing returning id
     """)
     else fail error.conflict("That patch is already recorded.", code: "patch_exists")
 
+  for (field, link) in new.links() {
+    if tx.find<Patch>(access.patches(), link.target) is none { fail unknown_patch(field) }
+    links.add(edit tx, user, link)
+  }
+
   Created(added)
+}
+
+// Each comes with the field that gave it.
+fn NewPatch.links(self) -> List<(Text, Link)> {
+  var found = List<(Text, Link)>()
+  if @copies is some(target) {
+    found.push(("copies", Link { patch: @id, kind: :copies, target }))
+  }
+
+  if @undoes is some(target) {
+    found.push(("undoes", Link { patch: @id, kind: :undoes, target }))
+  }
+
+  for at, target in @fixes {
+    found.push(("fixes[{at}]", Link { patch: @id, kind: :fixes, target }))
+  }
+
+  found
+}
+
+data PatchView is Json {
+  id: Text,
+  subject: Text,
+  base: Text,
+  is_reversal: Bool,
+  fixes: List<Text>,
+  copies: List<Text>,
+  undoes: List<Text>,
+  fixed_by: List<Text>,
+  copied_by: List<Text>,
+  undone_by: List<Text>,
+}
+
+fn show_patch(_: SignedIn<Text>, edit tx: Tx, id: PatchId) -> PatchView {
+  patch = find(edit tx, id)
+  own = tx.all<Link>("select * from {access.links()} where patch = {id} order by target")
+  later = tx.all<Link>("select * from {access.links()} where target = {id} order by patch")
+  PatchView {
+    id,
+    subject: patch.subject,
+    base: patch.change.base,
+    is_reversal: patch.change.is_reversal,
+    fixes: targets_of(own, :fixes),
+    copies: targets_of(own, :copies),
+    undoes: targets_of(own, :undoes),
+    fixed_by: patches_of(later, :fixes),
+    copied_by: patches_of(later, :copies),
+    undone_by: patches_of(later, :undoes),
+  }
+}
+
+fn targets_of(found: [Link], kind: Kind) -> List<Text> {
+  found.filter(link => link.kind == kind).map(link => link.target)
+}
+
+fn patches_of(found: [Link], kind: Kind) -> List<Text> {
+  found.filter(link => link.kind == kind).map(link => link.patch)
+}
+
+fn add_link(user: MaybeStaff<Text>, edit tx: Tx, id: PatchId, kind: Kind, target: PatchId) {
+  link = Link { patch: find(edit tx, id).id, kind, target: find(edit tx, target).id }
+  links.add(edit tx, user, link)
+}
+
+fn retract_link(user: MaybeStaff<Text>, edit tx: Tx, id: PatchId, kind: Kind, target: PatchId) {
+  links.retract(edit tx, user, Link { patch: id, kind, target })
 }
