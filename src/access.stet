@@ -84,3 +84,26 @@ pub fn writable_links(user: MaybeStaff<Text>) -> sql.Writable<Links, sql.Everyon
   if user.staff is not none { return Links.rows() }
   Links.rows().restrict_to("recorded_by = {account_id(user.caller)}")
 }
+
+// ## Branches
+// Everyone who is signed in can read them all.
+
+pub type Branches {}
+
+Branches is tables.Shared {
+  name = "branch"
+  fixed = ["id", "name"]
+}
+
+pub Branches is row_ids.Table {
+  Key = Int
+  fn column() -> row_ids.Column { Branches.whole().ids_in("id") }
+}
+
+pub fn branches() -> sql.Rows<Branches> { Branches.rows().read_only() }
+
+// A member may change the branches that they keep, and staff may change any.
+pub fn kept_branches(user: MaybeStaff<Text>) -> sql.Writable<Branches, sql.Everyone> {
+  if user.staff is not none { return Branches.rows() }
+  Branches.rows().where("keeper = {account_id(user.caller)}")
+}

@@ -50,5 +50,14 @@ pub Migrations is db.Schema {
         create index link_by_target on link (target, kind)
         """,
     ),
+    db.step(
+      "create_branch",
+      """
+        create table branch (
+          id bigserial primary key,
+          name text collate "C" not null unique,
+          keeper bigint not null references account)
+        """,
+    ),
   ]
 }

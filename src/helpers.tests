@@ -34,5 +34,9 @@ pub fn record(client: TestClient, sentences: Str) {
   }
 }
 
+pub fn post_branch(keeper: TestClient, name: Str) -> Reply {
+  keeper.post("/branches", json.object().text("name", name).finish())
+}
+
 // Such as "409 patch_exists".
 pub fn refusal(reply: Reply) -> Text { "{reply.status()} {reply.text_at("code")}" }

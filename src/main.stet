@@ -10,12 +10,14 @@ import server/db { Db, Tx }
 import server/http
 import ./access { Role }
 import ./accounts
+import ./branches
 import ./database
 import ./patches
 
 fn add_routes(edit router: http.Router<Text>) {
   accounts.add_routes(edit router)
   patches.add_routes(edit router)
+  branches.add_routes(edit router)
   router.health("/healthz", () => true)
 }
 

@@ -1,8 +1,11 @@
 // The names that callers choose. Each can go in a URL's path as it is.
 
-// A commit's hash, or any other name that contributors agree on.
-pub type PatchId = Text
+type Name = Text
   where is_name(it), "must be 1 to 100 letters, digits or .-_+, and start with a letter or digit"
+
+// A commit's hash, or any other name that contributors agree on.
+pub type PatchId = Name
+pub type BranchName = Name
 
 fn is_name(text: Str) -> Bool {
   first = text.get(0) else return false
