@@ -28,3 +28,5 @@
 - A link belongs to whoever first recorded it. Retracting it is refused if that would leave some
   patch with two sources that disagree, so retract that patch's second link first.
 - A patch is never deleted, and its subject doesn't change.
+- A branch has only what its history lists. Nothing is inherited from the release that it forked from.
+- A history may list a patch more than once, and may list a reversal without the patch that it undoes.

@@ -107,3 +107,19 @@ pub fn kept_branches(user: MaybeStaff<Text>) -> sql.Writable<Branches, sql.Every
   if user.staff is not none { return Branches.rows() }
   Branches.rows().where("keeper = {account_id(user.caller)}")
 }
+
+pub type Applied {}
+
+Applied is tables.OfParent {
+  Parent = Branches
+  name = "applied"
+  parent_column = "branch"
+}
+
+pub fn history(branch: Int) -> sql.Rows<Applied> {
+  Applied.under(Branches.rows().as_parents()).readable().where("branch = {branch}")
+}
+
+pub fn kept_history(user: MaybeStaff<Text>, branch: Int) -> sql.Writable<Applied> {
+  Applied.under(kept_branches(user).as_parents()).writable().under_parent(branch)
+}

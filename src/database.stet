@@ -59,5 +59,17 @@ pub Migrations is db.Schema {
           keeper bigint not null references account)
         """,
     ),
+    db.step(
+      "create_applied",
+      """
+        alter table branch add next_position bigint not null default 0;
+        create table applied (
+          id bigserial primary key,
+          branch bigint not null references branch on delete cascade,
+          position bigint not null,
+          patch text collate "C" not null references patch,
+          unique (branch, position) deferrable)
+        """,
+    ),
   ]
 }

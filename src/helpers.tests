@@ -38,5 +38,17 @@ pub fn post_branch(keeper: TestClient, name: Str) -> Reply {
   keeper.post("/branches", json.object().text("name", name).finish())
 }
 
+// Takes ids with spaces between them.
+pub fn apply(keeper: TestClient, branch: Str, ids: Str, before: Int? = none) -> Reply {
+  var body = json.object().put("patches", ids.words().map(id => "{id}"))
+  if before is some(entry) { body = body.int("before", entry) }
+  keeper.post("/branches/{branch}/applied", body.finish())
+}
+
+// Joins one field of each item of a reply's list, with spaces.
+pub fn column(reply: Reply, list: Str, field: Str) -> Text {
+  List.filled_by(reply.int_at("{list}.size"), at => reply.text_at("{list}.{at}.{field}")).join(" ")
+}
+
 // Such as "409 patch_exists".
 pub fn refusal(reply: Reply) -> Text { "{reply.status()} {reply.text_at("code")}" }

@@ -10,6 +10,7 @@ import server/db { Db, Tx }
 import server/http
 import ./access { Role }
 import ./accounts
+import ./applied
 import ./branches
 import ./database
 import ./patches
@@ -18,6 +19,7 @@ fn add_routes(edit router: http.Router<Text>) {
   accounts.add_routes(edit router)
   patches.add_routes(edit router)
   branches.add_routes(edit router)
+  applied.add_routes(edit router)
   router.health("/healthz", () => true)
 }
 
@@ -31,7 +33,8 @@ fn main() {
     fail config.invalid("ADMIN_TOKEN", "it's under 16 bytes, so it could be guessed")
   }
 
-  http_config = http.Config { max_body: 65_536, staff_role: Int(Role.staff) }
+  // A body has room for a full batch of the longest ids.
+  http_config = http.Config { max_body: 131_072, staff_role: Int(Role.staff) }
 
   // Check the settings first, since a migration can't be undone.
   http_config.validate(host)

@@ -2,10 +2,11 @@
 import keys { FakeKeys }
 import tasks
 import server/db { Schema }
-import server/scenarios { anonymous }
+import server/scenarios { TestClient, anonymous, kill, start }
 import server/test_db
 import ./helpers {
-  add_member, admin, admin_token, link_path, post_branch, post_patch, record, refusal,
+  add_member, admin, admin_token, apply, column, link_path, post_branch, post_patch, record,
+  refusal,
 }
 
 with scenarios
@@ -149,5 +150,83 @@ test "a branch is kept by whoever added it, until it's handed over" {
     expect admin().put("/branches/6.1.y/keeper", `{"account":2}`).status() == 204
     expect ann.delete("/branches/6.1.y").status() == 204
     expect ann.get("/branches/6.1.y").status() == 404
+  })
+}
+
+// ## What a branch has applied
+
+fn history_of(branch: Str) -> Text {
+  column(admin().get("/branches/{branch}/applied"), "items", "patch")
+}
+
+// Ann keeps the branches "old" and "new", which have applied nothing.
+fn with_branches(records: Str, scene: fn(TestClient)) {
+  with_server(() => {
+    ann = add_member("ann")
+    record(ann, records)
+    for name in ["old", "new"] { expect post_branch(ann, name).status() == 201 }
+    scene(ann)
+  })
+}
+
+test "a history keeps its order, and its keeper can correct it" {
+  with_branches("a, b, c, d", ann => {
+    expect apply(ann, "new", "d c b a").status() == 201
+    first = apply(ann, "old", "b a").int_at("entries.0")
+    last = apply(ann, "old", "b").int_at("entries.0")
+    inserted = apply(ann, "old", "c d", before: last)
+    expect history_of("old") == "b a c d b"
+
+    expect ann.delete("/branches/old/applied/{first}").status() == 204
+    expect ann.delete("/branches/old/applied/{inserted.int_at("entries.1")}").status() == 204
+    expect apply(ann, "old", "a").status() == 201
+    expect history_of("old") == "a c b a" and history_of("new") == "d c b a"
+
+    next = ann.get("/branches/old/applied?limit=3").text_at("next")
+    expect column(ann.get("/branches/old/applied?after={next}"), "items", "patch") == "a"
+  })
+}
+
+test "a batch with an unknown patch or entry records nothing" {
+  with_branches("a", ann => {
+    elsewhere = apply(ann, "new", "a").int_at("entries.0")
+    reply = apply(ann, "old", "a typo")
+    expect refusal(reply) == "422 unknown_patch" and reply.text_at("field") == "patches[1]"
+    expect refusal(apply(ann, "old", "a", before: elsewhere)) == "422 unknown_entry"
+    expect ann.delete("/branches/old/applied/{elsewhere}").status() == 404
+    expect history_of("old") == "" and history_of("new") == "a"
+  })
+}
+
+test "only a branch's keeper, or staff, can change its history" {
+  with_branches("a, b", ann => {
+    bo = add_member("bo")
+    entry = apply(ann, "old", "a").int_at("entries.0")
+    expect apply(bo, "old", "b").status() == 403
+    expect bo.delete("/branches/old/applied/{entry}").status() == 403
+    expect apply(admin(), "old", "b").status() == 201
+    expect column(bo.get("/branches/old/applied"), "items", "patch") == "a b"
+  })
+}
+
+test "batches that are sent at once are both recorded, each in one piece" {
+  with_branches("a, b, c, d", ann => {
+    (clients, batches) = ([ann, admin()], ["a b", "c d"])
+    simulate(only: [], () => {
+      expect tasks.map_index(2, i => apply(clients[i], "old", batches[i]).status()) == [201, 201]
+    })
+
+    expect history_of("old") is "a b c d" | "c d a b"
+  })
+}
+
+test "a batch is recorded once if its reply is lost, and outlasts the server" {
+  with_branches("a", ann => {
+    retrying = ann.with_header("idempotency-key", "k")
+    _ = simulate(only: [:lost_reply], () => apply(retrying, "old", "a"))
+    kill()
+    start([])
+    expect apply(retrying, "old", "a").status() == 201
+    expect history_of("old") == "a"
   })
 }

@@ -1,0 +1,94 @@
+// Keepers record what they have applied, in order. The order matters, since a patch may be undone
+// and then applied again.
+import error
+import json { Json }
+import sql { Row }
+import server/db { Page, Tx }
+import server/http { Created, MaybeStaff, SignedIn }
+import server/owned
+import server/row
+import server/verbs { Verbs }
+import ./access
+import ./branches
+import ./names { BranchName, PatchId }
+import ./patches
+
+pub fn add_routes(edit router: http.Router<Text>) {
+  router.change("POST /branches/:name/applied", add_entries)
+  router.query("GET /branches/:name/applied", list_entries)
+  router.change("DELETE /branches/:name/applied/:entry", delete_entry)
+}
+
+type Batch = List<PatchId> where 1 <= it.size <= 1000
+
+// The patches are oldest first. They go at the end of the history, or just before the given entry.
+data NewEntries is Json { patches: Batch, before: Int? = none }
+data Added is Json { entries: List<Int> }
+
+fn add_entries(
+  user: MaybeStaff<Text>,
+  edit tx: Tx,
+  name: BranchName,
+  new: NewEntries,
+) -> Created<Added> {
+  branch = branches.find_kept(edit tx, user, name)
+  ids = new.patches.map(id => "{id}")
+  known = Set.of(tx.all<Text>("select id from {access.patches()} where id = any({ids})"))
+  if ids.find_where(id => not known.has(id)) is some(at) {
+    fail patches.unknown_patch("patches[{at}]")
+  }
+
+  start = make_room(edit tx, user, branch.id.value, ids.size, new.before)
+  history = access.kept_history(user, branch.id.value)
+  _ = tx.insert_all(history, List.filled_by(ids.size, at => Slot {
+    position: start + at,
+    patch: ids[at],
+  }))
+
+  entries = tx.all<Int>(
+    "select id from {history} where position >= {start} order by position limit {ids.size}"
+  )
+
+  Created(Added { entries })
+}
+
+data Slot is Row { position: Int, patch: Text }
+
+// Frees `count` positions in a row, and returns the first. Each call updates the branch's row, so
+// two that come at once take turns.
+fn make_room(edit tx: Tx, user: MaybeStaff<Text>, branch: Int, count: Int, before: Int?) -> Int {
+  end = row.required(tx.execute_one<Int>("""
+    update {access.kept_branches(user)} set next_position = next_position + {count}
+    where id = {branch} returning next_position
+    """))
+
+  entry = before else return end - count
+  history = access.kept_history(user, branch)
+  start = tx.one<Int>("select position from {history} where id = {entry}")
+    else fail error.with_field(
+      error.new(422, "The branch has no such entry.", code: "unknown_entry"),
+      "before",
+    )
+
+  tx.execute("update {history} set position = position + {count} where position >= {start}")
+  start
+}
+
+data Entry is Row { id: Int, patch: Text, position: Int = 0 }
+Entry is Json { skip position }
+
+fn list_entries(
+  _: SignedIn<Text>,
+  edit tx: Tx,
+  name: BranchName,
+  paging: owned.Wanted<1000>,
+) -> Page<Entry> {
+  branch = branches.find(edit tx, name)
+  tx.page<Entry>(access.history(branch.id.value), "position", paging.page())
+}
+
+// This corrects a mistake in the record. To undo a patch, apply its reversal.
+fn delete_entry(user: MaybeStaff<Text>, edit tx: Tx, name: BranchName, entry: Int) {
+  branch = branches.find_kept(edit tx, user, name)
+  tx.must_change("delete from {access.kept_history(user, branch.id.value)} where id = {entry}")
+}
