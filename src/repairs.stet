@@ -1,0 +1,127 @@
+// Follows repairs forward from the bugs that are in effect on a branch, and puts them in order.
+import ./changes { Change }
+import ./standing { Standing }
+
+// The record that `patch` fixes `target`. The first makes the change `repair`, and the second made
+// the change `cause`.
+pub data Fix { patch: Text, target: Text, repair: Change, cause: Change }
+
+// Whether `repair` fixes a bug that the branch has, or would have once it had applied `earlier`.
+spec fn is_called_for(repair: Change, standing: Standing, earlier: [Change], fixes: [Fix]) -> Bool {
+  any fix in fixes {
+    fix.repair == repair and (standing.has(fix.cause) or earlier.has(fix.cause))
+  }
+}
+
+// Returns the repairs that the branch lacks, in the order to apply them.
+pub fn missing(standing: Standing, fixes: [Fix]) -> List<Change> {
+  // Each is lacking, and is for a bug that's in effect, or that a repair above it brings in.
+  claim every at, repair in result {
+    standing.lacks(repair) and is_called_for(repair, standing, result[..at], fixes)
+  }
+
+  // None is left out, and none is listed twice.
+  claim every fix in fixes {
+    if standing.lacks(fix.repair) and (standing.has(fix.cause) or result.has(fix.cause)) {
+      result.has(fix.repair)
+    }
+  }
+
+  claim every at, repair in result { not result[..at].has(repair) }
+
+  // Nobody is alarmed over bugs that they don't have, or told to apply a patch and then undo it.
+  claim if every fix in fixes { not standing.has(fix.cause) } { result.is_empty() }
+  claim every repair in result {
+    not standing.has(repair) and not result.has(repair.opposite())
+  }
+
+  // A repair only joins the queue once it has a reason, so these claims don't depend on the ranks.
+  var queue = Queue { ranks: rank_repairs(fixes) }
+  queue.add(fixes.filter(fix => standing.has(fix.cause)))
+
+  by_cause = fixes.group_by(fix => fix.cause)
+  var listed = List<Change>(), is_listed = Set<Change>()
+  while queue.pop() is some(repair) {
+    invariant every change: Change { is_listed.has(change) == listed.has(change) }
+    invariant every at, change in listed { not listed[..at].has(change) }
+    invariant every at, change in listed {
+      standing.lacks(change) and is_called_for(change, standing, listed[..at], fixes)
+    }
+
+    invariant every change: Change {
+      if queue.has(change) { is_called_for(change, standing, listed, fixes) }
+    }
+
+    invariant every fix in fixes {
+      if standing.lacks(fix.repair) and (standing.has(fix.cause) or listed.has(fix.cause)) {
+        listed.has(fix.repair) or queue.has(fix.repair)
+      }
+    }
+
+    if is_listed.has(repair) or not standing.lacks(repair) { continue }
+    is_listed.add(repair)
+    listed.push(repair)
+
+    follow_ups = by_cause.get(repair) else continue
+    prove every fix in follow_ups { fixes.has(fix) and fix.cause == repair }
+    prove every fix in fixes {
+      if fix.cause == repair { follow_ups.has(fix) }
+    }
+
+    queue.add(follow_ups)
+  }
+
+  listed
+}
+
+// Repairs that are waiting to be listed. The one with the lowest rank comes out first.
+type Queue { ranks: Map<Change, Int>, waiting: Heap<Change> = Heap() }
+
+spec fn Queue.has(self, repair: Change) -> Bool { @waiting.items().has(repair) }
+
+fn Queue.add(edit self, fixes: [Fix]) {
+  claim every repair: Change {
+    @has(repair) == ((old self).has(repair) or any fix in fixes { fix.repair == repair })
+  }
+
+  for fix in fixes {
+    @waiting.push(fix.repair, (a, b) => rank_of(a, @ranks) < rank_of(b, @ranks))
+  }
+}
+
+fn Queue.pop(edit self) -> Change? {
+  claim every repair: Change { (old self).has(repair) == (@has(repair) or result == repair) }
+  claim if result is none {
+    every repair: Change { not @has(repair) }
+  }
+
+  @waiting.pop((a, b) => rank_of(a, @ranks) < rank_of(b, @ranks))
+}
+
+fn rank_of(repair: Change, ranks: Map<Change, Int>) -> Int {
+  ranks.get(repair) else panic("every repair has a rank")
+}
+
+type Visit = enter(Change) | leave(Change)
+
+// Numbers the repairs in the order of `fixes`, except that each is moved ahead of those that fix
+// it. Changes can fix each other in a circle, by way of their copies, and no order suits all of
+// those.
+fn rank_repairs(fixes: [Fix]) -> Map<Change, Int> {
+  by_repair = fixes.group_by(fix => fix.repair)
+  var ranks = Map<Change, Int>(), entered = Set<Change>()
+  var visits = fixes.reversed().map(fix => Visit.enter(fix.repair))
+
+  while visits.pop() is some(visit) {
+    match visit {
+      :leave(repair) => ranks[repair] = ranks.size
+      :enter(repair) => if not entered.has(repair) and by_repair.get(repair) is some(own_fixes) {
+        entered.add(repair)
+        visits.push(:leave(repair))
+        for fix in reverse own_fixes { visits.push(:enter(fix.cause)) }
+      }
+    }
+  }
+
+  ranks
+}

@@ -1,0 +1,85 @@
+import ./standing { Step }
+
+// "a" puts a in, and "-a" takes it out.
+fn change(word: Str) -> Change {
+  Change { base: word.trim_prefix("-"), is_reversal: word.starts_with("-") }
+}
+
+fn fix(patch: Str, target: Str) -> Fix {
+  Fix { patch, target, repair: change(patch), cause: change(target) }
+}
+
+fn standing_after(history: Str) -> Standing {
+  Standing.after(history.words().map(word => Step { patch: word, change: change(word) }))
+}
+
+// Takes fixes such as "b>a", which says that b fixes a.
+fn missing_after(history: Str, fixes: Str) -> Text {
+  records = fixes.words().map(word => {
+    (patch, target) = word.cut('>')
+    fix(patch, target else panic("a fix has a >"))
+  })
+
+  found = missing(standing_after(history), records)
+  found.map(repair => "{if repair.is_reversal { "-" } else { "" }}{repair.base}").join(" ")
+}
+
+test "repairs are followed to the latest, in whatever order they were recorded" {
+  chain = each("b>a c>b d>c", "d>c c>b b>a", "c>b d>c b>a b>a")
+  expect missing_after("a", chain) == "b c d"
+  expect missing_after("a b", chain) == "c d"
+  expect missing_after("a c", chain) == "b d"
+  expect missing_after("a b c d", chain) == ""
+  expect missing_after("b", chain) == "c d"
+  expect missing_after(each("", "x"), chain) == ""
+}
+
+test "an undone cause needs no repair, and an undone repair is missing again" {
+  expect missing_after("a -a", "b>a c>b") == ""
+  expect missing_after("a -a a", "b>a c>b") == "b c"
+  expect missing_after("a b -b", "b>a c>b") == "b c"
+  expect missing_after("a b -a", "b>a c>b") == "c"
+}
+
+test "a reversal can be a repair, or the cause of a bug" {
+  expect missing_after("a", "-a>a f>-a") == "-a f"
+  expect missing_after("a -a", "-a>a f>-a") == "f"
+  expect missing_after(each("", "a", "a -a a"), "f>-a") == ""
+  expect missing_after("a", "b>a -b>b") == "b"
+}
+
+test "a repair of several bugs is listed once, after all of their causes" {
+  expect missing_after("a", "d>a d>c b>a c>b") == "b c d"
+  expect missing_after("a", "b>a c>a d>b d>c") == "b c d"
+}
+
+test "otherwise repairs keep the order of their records" {
+  expect missing_after("a b", "y>b x>a z>y") == "y x z"
+}
+
+test "changes that fix each other are each listed after a reason for them" {
+  expect missing_after("a", each("b>a c>b b>c", "c>b b>c b>a")) == "b c"
+  expect missing_after("a", "d>a d>c b>a c>b b>c") == "b c d"
+}
+
+test "a long chain is listed in order" {
+  fixes = List.filled_by(50_000, at => fix("{50_000 - at}", "{49_999 - at}"))
+  found = missing(standing_after("0"), fixes)
+  expect found == List.filled_by(50_000, at => change("{at + 1}"))
+}
+
+type Age = Int where 0 <= it < 8
+
+// The newer of each pair fixes the older, so there's no circle. The pairs are in any order.
+test "a repair comes after each missing repair that it fixes" (
+  pairs: List<(Age, Age)>,
+  has: List<Age>,
+) {
+  fixes = pairs.filter(((a, b)) => a != b).map(((a, b)) => fix("{max(a, b)}", "{min(a, b)}"))
+  found = missing(standing_after("0 {has.first_items(2).map(age => "{age}").join(" ")}"), fixes)
+  for record in fixes {
+    if found.find(record.cause) is some(cause) and found.find(record.repair) is some(repair) {
+      expect cause < repair
+    }
+  }
+}
