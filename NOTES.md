@@ -30,3 +30,12 @@
 - A patch is never deleted, and its subject doesn't change.
 - A branch has only what its history lists. Nothing is inherited from the release that it forked from.
 - A history may list a patch more than once, and may list a reversal without the patch that it undoes.
+- For each patch, the last thing that a branch applied decides: the patch or a copy puts it in, and
+  so does a reversal of its reversal, even alone. Separate reversals of one patch count as copies.
+- Any patch in effect can be a cause, whether or not it's a fix itself, and so can a reversal.
+- A reversal is a repair only if it's recorded as a fix, and is missing only where its target is in
+  effect. So a list never says to apply a patch and then undo it.
+- Where no fix decides the order, repairs come in the order that their fixing patches were recorded.
+- Changes may fix each other in a circle by way of their copies, as when a patch that's applied again
+  fixes its own reversal's fix. Rule 5 can't hold around such a circle, but each repair still comes
+  after a reason for it.

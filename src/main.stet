@@ -14,12 +14,14 @@ import ./applied
 import ./branches
 import ./database
 import ./patches
+import ./reports
 
 fn add_routes(edit router: http.Router<Text>) {
   accounts.add_routes(edit router)
   patches.add_routes(edit router)
   branches.add_routes(edit router)
   applied.add_routes(edit router)
+  reports.add_routes(edit router)
   router.health("/healthz", () => true)
 }
 

@@ -2,7 +2,7 @@
 import keys { FakeKeys }
 import tasks
 import server/db { Schema }
-import server/scenarios { TestClient, anonymous, kill, start }
+import server/scenarios { Reply, TestClient, anonymous, kill, start }
 import server/test_db
 import ./helpers {
   add_member, admin, admin_token, apply, column, link_path, post_branch, post_patch, record,
@@ -228,5 +228,74 @@ test "a batch is recorded once if its reply is lost, and outlasts the server" {
     start([])
     expect apply(retrying, "old", "a").status() == 201
     expect history_of("old") == "a"
+  })
+}
+
+// ## Missing repairs
+
+fn report(branch: Str) -> Reply { admin().get("/branches/{branch}/missing") }
+fn missing_from(branch: Str) -> Text { column(report(branch), "missing", "patch") }
+
+test "a branch that adopted a copy of a fix is told of its follow-ups, with reasons" {
+  with_branches("a, a1 copies a, a2 copies a1, b fixes a, b1 copies b, c fixes b1", ann => {
+    _ = apply(ann, "old", "a2")
+    expect missing_from("new") == ""
+    expect report("old").body
+      == `{"branch":"old","missing":[`
+        + `{"patch":"b","subject":"About b","copies":["b1"],"undone_by":[],"reasons":[`
+        + `{"patch":"b","fixes":"a","in_effect_through":"a2",`
+        + `"text":"b fixes a, which this branch has as a2."}]},`
+        + `{"patch":"c","subject":"About c","copies":[],"undone_by":[],"reasons":[`
+        + `{"patch":"c","fixes":"b1","follows":"b",`
+        + `"text":"c fixes b1, which is on this list as b."}]}]}`
+
+    _ = apply(ann, "old", "b1")
+    expect missing_from("old") == "c"
+    _ = apply(ann, "old", "c")
+    expect missing_from("old") == ""
+    expect report("typo").status() == 404
+  })
+}
+
+test "a repair appears once as its original, with one reason for each bug that the branch has" {
+  with_branches("a, x, y, a1 copies a, b1 fixes a1, b2 fixes a, b fixes x, b fixes y", ann => {
+    record(ann, "b1 copies b, b2 copies b1")
+    _ = apply(ann, "old", "a x")
+    expect missing_from("old") == "b" and report("old").json_at("missing.0.copies") == `["b1","b2"]`
+    expect column(report("old"), "missing.0.reasons", "text")
+      == "b1 fixes a1, which this branch has as a. b fixes x, which this branch has."
+  })
+}
+
+test "each reversal of a cause turns its flag off or on" {
+  with_branches("a, b fixes a, a1 copies a, r undoes a, rr undoes r, rrr undoes rr", ann => {
+    for (patch, expected) in [("a1", "b"), ("r", ""), ("rr", "b"), ("rrr", ""), ("a", "b")] {
+      _ = apply(ann, "old", patch)
+      expect missing_from("old") == expected
+    }
+  })
+}
+
+test "an undone repair is missing again, and a reversal elsewhere is only a warning" {
+  with_branches("a, b fixes a, r undoes b, rr undoes r", ann => {
+    _ = apply(ann, "old", "a b r")
+    _ = apply(ann, "new", "a")
+    expect missing_from("old") == "b" and report("old").text_at("missing.0.undone_here_by") == "r"
+    expect missing_from("new") == "b" and report("new").json_at("missing.0.undone_by") == `["r"]`
+    expect not report("new").contains("undone_here_by")
+
+    _ = apply(ann, "old", "rr")
+    expect missing_from("old") == ""
+  })
+}
+
+test "a reversal is a repair only once it's recorded as a fix" {
+  with_branches("a, r1, r undoes a, r1 copies r, f fixes r1", ann => {
+    _ = apply(ann, "old", "a")
+    expect missing_from("old") == ""
+    record(ann, "r1 fixes a")
+    expect missing_from("old") == "r f"
+    expect ann.delete(link_path("r1 fixes a")).status() == 204
+    expect missing_from("old") == ""
   })
 }
