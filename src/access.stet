@@ -116,9 +116,9 @@ Applied is tables.OfParent {
   parent_column = "branch"
 }
 
-pub fn history(branch: Int) -> sql.Rows<Applied> {
-  Applied.under(Branches.rows().as_parents()).readable().where("branch = {branch}")
-}
+pub fn histories() -> sql.Rows<Applied> { Applied.under(Branches.rows().as_parents()).readable() }
+
+pub fn history(branch: Int) -> sql.Rows<Applied> { histories().where("branch = {branch}") }
 
 pub fn kept_history(user: MaybeStaff<Text>, branch: Int) -> sql.Writable<Applied> {
   Applied.under(kept_branches(user).as_parents()).writable().under_parent(branch)

@@ -27,7 +27,8 @@ pub data Reason is Json {
   text: Text,
 }
 
-// `candidates` are all of the patches that share a base with a missing repair, oldest record first.
+// `candidates` include all of the patches that share a base with a missing repair, oldest record
+// first.
 pub fn explain(
   missing: [Change],
   standing: Standing,

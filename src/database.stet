@@ -71,5 +71,11 @@ pub Migrations is db.Schema {
           unique (branch, position) deferrable)
         """,
     ),
+    db.step(
+      "index_applied_by_patch",
+      """
+        create index applied_by_patch on applied (patch)
+        """,
+    ),
   ]
 }

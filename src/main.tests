@@ -299,3 +299,35 @@ test "a reversal is a repair only once it's recorded as a fix" {
     expect missing_from("old") == ""
   })
 }
+
+// ## Across branches
+
+test "the list of branches says how many repairs each lacks" {
+  with_branches("a, b fixes a, c fixes b", ann => {
+    _ = apply(ann, "old", "a")
+    expect ann.get("/branches").json_at("items")
+      == `[{"name":"new","keeper":2,"missing_count":0},{"name":"old","keeper":2,"missing_count":2}]`
+    next = ann.get("/branches?limit=1").text_at("next")
+    expect column(ann.get("/branches?after={next}"), "items", "name") == "old"
+  })
+}
+
+fn affected_by(id: Str) -> Text {
+  column(admin().get("/patches/{id}/affected"), "branches", "branch")
+}
+
+test "a patch affects the branches that lack any part of its chain of repairs" {
+  with_branches("a, a1 copies a, r undoes a1, b fixes a, c fixes b, x, y fixes x", ann => {
+    _ = apply(ann, "old", "a1 x")
+    _ = apply(ann, "new", "a b")
+    reply = ann.get("/patches/a1/affected")
+    expect column(reply, "branches", "branch") == "new old"
+    expect column(reply, "branches.0.missing", "patch") == "c"
+    expect column(reply, "branches.1.missing", "patch") == "b c"
+    expect ["b", "c", "x", "r"].map(affected_by) == ["new", "", "old", ""]
+
+    _ = apply(ann, "old", "r")
+    _ = apply(ann, "new", "c")
+    expect affected_by("a") == "" and ann.get("/patches/typo/affected").status() == 404
+  })
+}
