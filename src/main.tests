@@ -1,6 +1,9 @@
 // These tests run the real server beside an empty database, on a simulated network and clock.
+import json
 import keys { FakeKeys }
+import random
 import tasks
+import server/access_test { Customer }
 import server/db { Schema }
 import server/scenarios { Reply, TestClient, anonymous, kill, start }
 import server/test_db
@@ -8,6 +11,7 @@ import ./helpers {
   add_member, admin, admin_token, apply, column, link_path, post_branch, post_patch, record,
   refusal,
 }
+import ./model { Model }
 
 with scenarios
 
@@ -330,4 +334,99 @@ test "a patch affects the branches that lack any part of its chain of repairs" {
     _ = apply(ann, "new", "c")
     expect affected_by("a") == "" and ann.get("/patches/typo/affected").status() == 404
   })
+}
+
+// ## The whole server
+
+const patch_count = 12
+
+fn random_model(edit rng: random.Rng) -> Model {
+  var records = Model { patches: [model.Patch { source: :original, fixes: [] }] }
+  for number in 1..patch_count {
+    source: model.Source = match rng.below(4) {
+      0 => :copies(rng.below(number))
+      1 => :undoes(rng.below(number))
+      else => :original
+    }
+
+    records.patches.push(model.Patch { source, fixes: [] })
+    for _ in 0..rng.below(3) {
+      target = rng.below(number)
+      is_own_fix = records.effect(target) == records.effect(number)
+      if not is_own_fix { records.patches[number].fixes.push(target) }
+    }
+  }
+
+  records
+}
+
+fn sentences_of(records: Model) -> List<Text> {
+  var sentences = List<Text>()
+  for number, patch in records.patches {
+    match patch.source {
+      :original => {}
+      :copies(source) => sentences.push("{number} copies {source}")
+      :undoes(source) => sentences.push("{number} undoes {source}")
+    }
+
+    for target in patch.fixes { sentences.push("{number} fixes {target}") }
+  }
+
+  sentences
+}
+
+test "the server agrees with a plain model, in whatever order the links arrive" {
+  set_time_limit(2m)
+  var rng = random.new(each(0..24))
+  records = random_model(edit rng)
+  var sentences = sentences_of(records)
+  rng.shuffle(edit sentences)
+  history = List.filled_by(10, _ => rng.below(patch_count))
+
+  with_branches(List.filled_by(patch_count, number => "{number}").join(", "), ann => {
+    for sentence in sentences { expect ann.put(link_path(sentence), "").status() == 204 }
+    for at, patch in history {
+      expect apply(ann, "old", "{patch}").status() == 201
+      listed = missing_from("old").words().map(id => id.to_int() else panic("ids are numbers"))
+      expect listed.map(id => records.effect(id)).sorted() == records.missing(history[..at + 1])
+    }
+  })
+}
+
+fn set_up_keeper(name: Str) -> Customer {
+  (keeper, other) = (add_member(name), add_member("{name}-other"))
+  record(keeper, "{name}-a, {name}-b fixes {name}-a, {name}-c copies {name}-b")
+  id = post_branch(keeper, name).int_at("keeper")
+  _ = post_branch(keeper, "{name}-spare")
+  _ = keeper.put("/branches/{name}/keeper", json.object().int("account", id).finish())
+  _ = keeper.delete(
+    "/branches/{name}/applied/{apply(keeper, name, "{name}-c {name}-a").int_at("entries.0")}"
+  )
+  _ = keeper.get("/patches/{name}-a/affected")
+  for kind in ["fixes", "copies", "undoes"] {
+    sentence = "{name}-{kind} {kind} {name}-a"
+    record(keeper, sentence)
+    _ = keeper.delete(link_path(sentence))
+    record(keeper, sentence)
+  }
+
+  Customer {
+    people: [keeper, other],
+    staff: [admin()],
+    staff_only: ["/accounts/*"],
+    never_changes: [
+      ([other], "select * from branch where keeper = {id}"),
+      (
+        [other],
+        "select applied.* from applied join branch on branch.id = branch where keeper = {id}",
+      ),
+      ([other], "select * from link where recorded_by = {id}"),
+    ],
+  }
+}
+
+// This finds each route by itself, including those that are added later.
+test "no route lets a member change another's branch, or retract their links" {
+  set_time_limit(5m)
+  access_test.run(with_server, set_up_keeper, [:shared("/*")], read_rows: test_db.rows)
 }
