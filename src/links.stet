@@ -52,12 +52,14 @@ pub fn retract(edit tx: Tx, user: MaybeStaff<Text>, link: Link) {
 }
 
 // Whether links of any kind lead from `start` to `goal`, or they're the same patch.
+// `offset 0` makes each step a lookup by index. As a join, each step may scan the whole table.
 fn leads_to(edit tx: Tx, start: Str, goal: Str) -> Bool {
   row.required(tx.one<Bool>("""
     with recursive earlier (id) as (
       select id from {access.patches()} where id = {start}
       union
-      select link.target from earlier join {access.links()} on link.patch = earlier.id)
+      select next.target from earlier,
+        lateral (select target from {access.links()} where patch = earlier.id offset 0) next)
     select exists (select from earlier where id = {goal})
     """))
 }

@@ -2,7 +2,7 @@
 import json { Json }
 import sql { Row }
 import server/db { Page, Tx }
-import server/http { SignedIn }
+import server/http { Request, SignedIn }
 import server/owned
 import server/verbs { Verbs }
 import ./access
@@ -14,32 +14,51 @@ import ./patches
 import ./repairs { Fix }
 import ./standing { Standing, Step }
 
+// A report covers a branch's whole history, so it may need far more than a usual request. Its work
+// goes in `request.compute`, so that other requests get their turns meanwhile.
 pub fn add_routes(edit router: http.Router<Text>) {
-  router.query("GET /branches/:name/missing", show_missing)
-  router.query("GET /branches", list_branches)
-  router.query("GET /patches/:id/affected", show_affected)
+  router.with(http.Options { cpu: 20s, memory: 1 << 30, time_limit: 2m }, group => {
+    group.query("GET /branches/:name/missing", show_missing)
+    group.query("GET /branches", list_branches)
+    group.query("GET /patches/:id/affected", show_affected)
+  })
 }
 
 data Report is Json { branch: Text, missing: List<Repair> }
 
-fn show_missing(_: SignedIn<Text>, edit tx: Tx, name: BranchName) -> Report {
-  (standing, fixes) = load_branch(edit tx, branches.find(edit tx, name))
-  missing = repairs.missing(standing, fixes)
+fn show_missing(_: SignedIn<Text>, edit tx: Tx, request: Request, name: BranchName) -> Report {
+  steps = load_steps(edit tx, branches.find(edit tx, name).id.value)
+  fixes = load_fixes(edit tx, steps.map(step => step.change))
+  missing = request.compute(() => repairs.missing(Standing.after(steps), fixes))
   candidates = load_candidates(edit tx, missing)
-  Report { branch: name, missing: advice.explain(missing, standing, fixes, candidates) }
+  explained =
+    request.compute(() => advice.explain(missing, Standing.after(steps), fixes, candidates))
+  Report { branch: name, missing: explained }
 }
 
 data Summary is Json { name: Text, keeper: Int, missing_count: Int }
 
-// A page is short, since each branch on it takes about as much work as its own report.
-fn list_branches(_: SignedIn<Text>, edit tx: Tx, paging: owned.Wanted<10>) -> Page<Summary> {
+// A page is short, since it needs the whole history of each branch on it.
+fn list_branches(
+  _: SignedIn<Text>,
+  edit tx: Tx,
+  request: Request,
+  paging: owned.Wanted<10>,
+) -> Page<Summary> {
   page = tx.page<Branch>(access.branches(), "name", paging.page())
-  var items = List<Summary>()
+  var standings = List<Standing>(), causes = Set<Change>()
   for branch in page.items {
-    (standing, fixes) = load_branch(edit tx, branch)
-    missing_count = repairs.missing(standing, fixes).size
-    items.push(Summary { name: branch.name, keeper: branch.keeper, missing_count })
+    steps = load_steps(edit tx, branch.id.value)
+    standings.push(Standing.after(steps))
+    for step in steps { causes.add(step.change) }
   }
+
+  // Branches adopt mostly the same changes, so one search serves them all.
+  fixes = load_fixes(edit tx, causes.keys())
+  counts = request.compute(() => standings.map(standing => repairs.missing(standing, fixes).size))
+  items = List.filled_by(counts.size, at => {
+    Summary { name: page.items[at].name, keeper: page.items[at].keeper, missing_count: counts[at] }
+  })
 
   Page { items, next: page.next }
 }
@@ -48,23 +67,20 @@ data Affected is Json { branches: List<Report> }
 
 // Reports on every branch, as if the only bugs were those of this patch and of its chain of
 // repairs.
-fn show_affected(_: SignedIn<Text>, edit tx: Tx, id: PatchId) -> Affected {
+fn show_affected(_: SignedIn<Text>, edit tx: Tx, request: Request, id: PatchId) -> Affected {
   fixes = load_fixes(edit tx, [patches.find(edit tx, id).change])
   candidates = load_candidates(edit tx, fixes.map(fix => fix.repair))
-  var reports = List<Report>()
-  for branch, steps in load_steps_near(edit tx, fixes).group_by(found => found.branch) {
-    standing = Standing.after(steps.map(found => found.step))
-    missing = advice.explain(repairs.missing(standing, fixes), standing, fixes, candidates)
-    if not missing.is_empty() { reports.push(Report { branch, missing }) }
-  }
-
-  Affected { branches: reports }
+  steps = load_steps_near(edit tx, fixes)
+  Affected { branches: request.compute(() => report_on_flagged(steps, fixes, candidates)) }
 }
 
-// Returns what's in effect on the branch, and all of the fixes that could matter to it.
-fn load_branch(edit tx: Tx, branch: Branch) -> (Standing, List<Fix>) {
-  steps = load_steps(edit tx, branch.id.value)
-  (Standing.after(steps), load_fixes(edit tx, steps.map(step => step.change)))
+fn report_on_flagged(steps: [BranchStep], fixes: [Fix], candidates: [Candidate]) -> List<Report> {
+  steps.group_by(found => found.branch).filter_map((branch, history) => {
+    standing = Standing.after(history.map(found => found.step))
+    missing = repairs.missing(standing, fixes)
+    if missing.is_empty() { return none }
+    Report { branch, missing: advice.explain(missing, standing, fixes, candidates) }
+  })
 }
 
 fn load_steps(edit tx: Tx, branch: Int) -> List<Step> {
@@ -100,28 +116,26 @@ data FixRow is Row {
 
 // Loads the fixes of `causes`, the fixes of those fixes, and so on, oldest patch first. Copies
 // often repeat a fix between the same two changes, and only the first of those is loaded.
+// The search starts from a row for each cause, which has no patch.
 fn load_fixes(edit tx: Tx, causes: [Change]) -> List<Fix> {
   (recorded, links) = (access.patches(), access.links())
   (bases, reversals) = (causes.map(cause => cause.base), causes.map(cause => cause.is_reversal))
   rows = tx.all<FixRow>("""
-    with recursive reached (base, is_reversal) as (
-      select base collate "C", is_reversal
+    with recursive found as (
+      select '' collate "C" as patch, '' collate "C" as target, base collate "C", is_reversal,
+        '' collate "C" as cause, false as cause_is_reversal, 0::bigint as first, 0::bigint as second
       from unnest({bases}::text[], {reversals}::boolean[]) as given (base, is_reversal)
       union
-      select fixer.base, fixer.is_reversal from reached
-      join {recorded} fixed using (base, is_reversal)
-      join {links} on link.target = fixed.id and link.kind = 'fixes'
-      join {recorded} fixer on fixer.id = link.patch)
-    select patch, target, base, is_reversal, cause, cause_is_reversal from (
-      select distinct on (fixer.base, fixer.is_reversal, fixed.base, fixed.is_reversal)
-        link.patch, link.target, fixer.base, fixer.is_reversal, fixed.base as cause,
-        fixed.is_reversal as cause_is_reversal, fixer.number as first, fixed.number as second
-      from reached
-      join {recorded} fixed using (base, is_reversal)
-      join {links} on link.target = fixed.id and link.kind = 'fixes'
-      join {recorded} fixer on fixer.id = link.patch
-      order by fixer.base, fixer.is_reversal, fixed.base, fixed.is_reversal, first, second) found
-    order by first, second
+      select next.* from found, lateral (
+        select distinct on (fixer.base, fixer.is_reversal) link.patch, link.target, fixer.base,
+          fixer.is_reversal, fixed.base, fixed.is_reversal, fixer.number, fixed.number
+        from {recorded} fixed
+        join {links} on link.target = fixed.id and link.kind = 'fixes'
+        join {recorded} fixer on fixer.id = link.patch
+        where fixed.base = found.base and fixed.is_reversal = found.is_reversal
+        order by fixer.base, fixer.is_reversal, fixer.number, fixed.number) next)
+    select patch, target, base, is_reversal, cause, cause_is_reversal
+    from found where patch <> '' order by first, second
     """)
 
   rows.map(row => {

@@ -1,0 +1,68 @@
+#!/usr/bin/env python3
+"""Times the reports on about as many records as the kernel has, which it loads with psql.
+
+It needs what a script in test/ is given: PROGRAM, PORT and an empty DATABASE_URL.
+"""
+import hashlib
+import os
+import pathlib
+import subprocess
+import sys
+
+sys.path.append(str(pathlib.Path(__file__).parent.parent / "test"))
+from service import call, running, timed
+
+# Of 700,000 originals, those from 30,001 to 150,000 each fix the one 30,000 before. Ten branches
+# have each applied their own copies of the first 30,000, so each lacks 120,000 repairs. The
+# eleventh has applied nearly all of those repairs too, and the twelfth is a more usual branch.
+RECORDS = """
+insert into patch (id, subject, base, is_reversal, recorded_by)
+  select md5(n::text), 'subsystem: the subject of patch ' || n, md5(n::text), false, 1
+  from generate_series(1, 700000) n;
+insert into link
+  select md5(n::text), 'fixes', md5((n - 30000)::text), 1 from generate_series(30001, 150000) n;
+insert into branch (name, keeper, next_position)
+  select 'b' || b, 1, 200000 from generate_series(1, 12) b;
+create temporary view backport as
+  select b, n, md5(b || '/' || n) as id, md5(n::text) as source
+  from generate_series(1, 10) b, generate_series(1, 30000) n;
+insert into patch (id, subject, base, is_reversal, recorded_by)
+  select id, 'a backport', source, false, 1 from backport;
+insert into link select id, 'copies', source, 1 from backport;
+insert into applied (branch, position, patch) select b, n, id from backport;
+insert into applied (branch, position, patch)
+  select 11, n, md5(n::text) from generate_series(1, 149900) n;
+insert into applied (branch, position, patch)
+  select 12, n, md5(n::text) from generate_series(119001, 149000) n;
+analyze patch, link, branch, applied;
+"""
+
+
+def original(number):
+    return hashlib.md5(str(number).encode()).hexdigest()
+
+
+def missing(branch):
+    return [repair["patch"] for repair in call("GET", f"/branches/{branch}/missing")["missing"]]
+
+
+with running() as server:
+    with timed("load a million patches"):
+        psql = ["psql", "-q", "-v", "ON_ERROR_STOP=1", os.environ["DATABASE_URL"]]
+        subprocess.run(psql, input=RECORDS, text=True, check=True)
+    with timed("record a patch"):
+        call("POST", "/patches", {"id": "new", "subject": "New", "copies": original(1)}, 201)
+    with timed("insert an entry at the start of 30,000"):
+        first = call("GET", "/branches/b1/applied?limit=1")["items"][0]["id"]
+        call("POST", "/branches/b1/applied", {"patches": ["new"], "before": first}, 201)
+    with timed("find the branches that one patch affects"):
+        assert len(call("GET", f"/patches/{original(1)}/affected")["branches"]) == 10
+    with timed("report 1,000 repairs, for a branch of 30,000 patches"):
+        assert missing("b12") == [original(n) for n in range(149001, 150001)]
+    with timed("report 100 repairs, for a branch of 149,900 patches"):
+        assert missing("b11") == [original(n) for n in range(149901, 150001)]
+    with timed("report 120,000 repairs, for a branch of 30,000 patches"):
+        assert missing("b1") == [original(n) for n in range(30001, 150001)]
+    with timed("list a page of branches"):
+        counts = [branch["missing_count"] for branch in call("GET", "/branches")["items"]]
+        assert counts == [120000, 120000, 100, 1000] + [120000] * 6
