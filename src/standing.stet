@@ -20,13 +20,7 @@ pub fn Standing.after(history: [Step]) -> Standing {
   claim every change: Change { result.has(change) == is_in_effect(history, change) }
 
   var last_steps = Map<Text, Step>()
-  for at, step in history {
-    invariant every change: Change {
-      Standing { last_steps }.has(change) == is_in_effect(history[..at], change)
-    }
-
-    last_steps[step.change.base] = step
-  }
+  for step in history { last_steps[step.change.base] = step }
 
   Standing { last_steps }
 }
