@@ -336,6 +336,28 @@ test "a patch affects the branches that lack any part of its chain of repairs" {
   })
 }
 
+// ## Withdrawn repairs
+
+// The fix b proved bad, so it was reverted and then done again.
+const redone: Str = "a, b fixes a, r undoes b, r fixes b, c fixes a"
+
+// The patch x was reverted, and then restored and repaired.
+const restored: Str = "x, xr undoes x, xr fixes x, xx undoes xr, xf fixes xx"
+
+test "a branch that reverted a bad fix and took the good one lacks nothing" {
+  with_branches(redone, ann => {
+    _ = apply(ann, "old", "a b r c")
+    expect missing_from("old") == ""
+  })
+}
+
+test "a branch that restored a patch isn't told to undo it again" {
+  with_branches(restored, ann => {
+    _ = apply(ann, "old", "x xr xx xf")
+    expect missing_from("old") == ""
+  })
+}
+
 // ## The whole server
 
 const patch_count = 12
