@@ -397,6 +397,22 @@ fn sentences_of(records: Model) -> List<Text> {
   sentences
 }
 
+// Records the numbered patches, and then their links.
+fn with_links(sentences: [Text], scene: fn(TestClient)) {
+  with_branches(List.filled_by(patch_count, number => "{number}").join(", "), ann => {
+    for sentence in sentences { expect ann.put(link_path(sentence), "").status() == 204 }
+    scene(ann)
+  })
+}
+
+fn numbers_in(ids: Str) -> List<Int> {
+  ids.words().map(id => id.to_int() else panic("ids are numbers"))
+}
+
+fn effects_of(ids: Str, records: Model) -> List<(Int, Bool)> {
+  numbers_in(ids).map(number => records.effect(number)).sorted()
+}
+
 test "the server agrees with a plain model, in whatever order the links arrive" {
   set_time_limit(2m)
   var rng = random.new(each(0..24))
@@ -405,12 +421,55 @@ test "the server agrees with a plain model, in whatever order the links arrive" 
   rng.shuffle(edit sentences)
   history = List.filled_by(10, _ => rng.below(patch_count))
 
-  with_branches(List.filled_by(patch_count, number => "{number}").join(", "), ann => {
-    for sentence in sentences { expect ann.put(link_path(sentence), "").status() == 204 }
+  with_links(sentences, ann => {
     for at, patch in history {
       expect apply(ann, "old", "{patch}").status() == 201
-      listed = missing_from("old").words().map(id => id.to_int() else panic("ids are numbers"))
-      expect listed.map(id => records.effect(id)).sorted() == records.missing(history[..at + 1])
+      expect effects_of(missing_from("old"), records) == records.missing(history[..at + 1])
+    }
+  })
+}
+
+// Most of these patches undo a recent one, and most fix an earlier one.
+fn disputed_model(edit rng: random.Rng) -> Model {
+  var records = Model { patches: [model.Patch { source: :original, fixes: [] }] }
+  for number in 1..patch_count {
+    recent = number - 1 - rng.below(min(number, 3))
+    source: model.Source = match rng.below(6) {
+      0 => :copies(recent)
+      1 | 2 => :original
+      else => :undoes(recent)
+    }
+
+    records.patches.push(model.Patch { source, fixes: [] })
+    for target in [recent, rng.below(number)] {
+      is_own_fix = records.effect(target) == records.effect(number)
+      if rng.below(2) == 0 and not is_own_fix { records.patches[number].fixes.push(target) }
+    }
+  }
+
+  records
+}
+
+test "amid many reversals, the list follows the latest word, and applying it leaves nothing" {
+  set_time_limit(2m)
+  var rng = random.new(each(0..24))
+  records = disputed_model(edit rng)
+  var sentences = sentences_of(records)
+  rng.shuffle(edit sentences)
+  picks = List.filled_by(6, _ => rng.below(patch_count))
+
+  with_links(sentences, ann => {
+    var history = List<Int>()
+    for patch in picks {
+      expect apply(ann, "old", "{patch}").status() == 201
+      history.push(patch)
+      listed = missing_from("old")
+      expect effects_of(listed, records) == records.missing(history)
+      if listed.is_empty() { continue }
+
+      expect apply(ann, "old", listed).status() == 201
+      history.append(numbers_in(listed))
+      expect missing_from("old") == ""
     }
   })
 }

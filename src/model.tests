@@ -26,6 +26,26 @@ fn Model.replay(self, history: [Int]) -> List<(Int, Bool)> {
   effects
 }
 
+// How many `undoes` links lead from a patch back to its original.
+fn Model.depth(self, patch: Int) -> Int {
+  match @patches[patch].source {
+    :original => 0
+    :copies(source) => @depth(source)
+    :undoes(source) => @depth(source) + 1
+  }
+}
+
+// Once a reversal of an original fixes anything, whatever goes against the latest word on that
+// original is withdrawn.
+fn Model.is_withdrawn(self, patch: Int) -> Bool {
+  family = List
+    .filled_by(@patches.size, number => number)
+    .filter(other => @effect(other).0 == @effect(patch).0)
+  latest_word = family.max_by(other => @depth(other)) else panic("a patch is in its own family")
+  family.any(other => not @effect(other).1 and not @patches[other].fixes.is_empty())
+    and @effect(patch) != @effect(latest_word)
+}
+
 // The effects of the repairs that a branch lacks, sorted.
 pub fn Model.missing(self, history: [Int]) -> List<(Int, Bool)> {
   has = @replay(history)
@@ -34,7 +54,7 @@ pub fn Model.missing(self, history: [Int]) -> List<(Int, Bool)> {
     for number, patch in @patches {
       (original, puts_in) = @effect(number)
       is_needed = patch.fixes.any(cause => has.has(@effect(cause)) or found.has(@effect(cause)))
-      if is_needed and has.has((original, true)) != puts_in {
+      if is_needed and has.has((original, true)) != puts_in and not @is_withdrawn(number) {
         found.push_unique((original, puts_in))
       }
     }

@@ -1,6 +1,6 @@
 // Follows repairs forward from the bugs that are in effect on a branch, and puts them in order.
 import ./changes { Change }
-import ./standing { Standing }
+import ./standing { Standing, Step }
 
 // The record that `patch` fixes `target`. The first makes the change `repair`, and the second made
 // the change `cause`.
@@ -72,6 +72,14 @@ pub fn missing(standing: Standing, fixes: [Fix]) -> List<Change> {
   }
 
   listed
+}
+
+// A keeper who applies the whole list, from the top, then has an empty one.
+pub proof fn applying_the_list_empties_it(history: [Step], later: [Step], fixes: [Fix]) {
+  require history.size <= later.size and later[..history.size] == history
+  require later[history.size..].map(step => step.change) == missing(Standing.after(history), fixes)
+
+  claim missing(Standing.after(later), fixes).is_empty()
 }
 
 // Repairs that are waiting to be listed. The one with the lowest rank comes out first.
