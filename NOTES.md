@@ -1,29 +1,29 @@
 # Notes
 
 ## Open questions
-- **Does a fix that names one copy count for the others?** Here it does: a bug in any copy is taken
-  to be a bug in the original and in all its copies. A fix for one botched backport is therefore
-  offered to every branch that has the change. Its reason shows which patch it names.
-- **Is a repair still wanted once somebody has undone it?** Here it is, since the bug that it fixed
-  is back, and the records don't say whether a reversal was meant for all branches. The repair is
-  listed, with its reversals as a warning. To withdraw it for good, retract its `fixes` link. Until
-  then, a reversal that is also recorded as fixing that repair keeps a branch flagged either way.
-- **Can one patch copy or undo several different changes,** as a squashed backport does? Here it
-  can't, and the second link is refused. Record one patch for each part, such as `abc123.1`.
+- **Does a patch that undoes a reversal count as a reversal that's "recorded as fixing anything"?**
+  Here it doesn't, since it puts the original in. Say that r undoes b, rr undoes r and fixes r, and
+  rrr undoes rr. Until r or rrr is recorded as a fix, b is still listed, with both as its warning.
 
 ## Rules that must always hold
 1. My branch is flagged only for a bug whose cause is in effect on it. Any other repair on my list
    is there because one above it would bring a bug in.
 2. No repair that I lack is left off my list, whichever copies the records name, and however long
-   the chain of repairs is.
+   the chain of repairs is, unless it's withdrawn.
 3. A patch that I've undone counts as absent, and undoing that reversal restores it.
 4. Each missing repair is on my list once, and nothing that I already have is on it.
 5. I can apply my list from the top: a repair comes after the missing repairs that it fixes.
 6. Only I, or staff, can change what my branch is recorded to have.
 7. The records never contradict themselves: no patch comes after itself, or makes two changes.
+8. If I apply my whole list from the top, and nothing else is recorded, my list is then empty.
+9. I'm never told to apply a withdrawn repair. All three reports agree on what is withdrawn.
 
 ## Other rules
 - A link has to name recorded patches. Ids are compared exactly, so a short hash isn't the long one.
+- A link that names one copy counts for all copies, for fixing and for withdrawing. So a fix for one
+  botched backport is offered to every branch that has the change. Its reason shows which it names.
+- One patch can't copy or undo several different changes, as a squashed backport does, and the second
+  link is refused. Record one patch for each part, such as `abc123.1`.
 - A link is refused if it would make a change its own fix, as when a copy of a patch also fixes it.
 - A link belongs to whoever first recorded it. Retracting it is refused if that would leave some
   patch with two sources that disagree, so retract that patch's second link first.
@@ -35,7 +35,10 @@
 - Any patch in effect can be a cause, whether or not it's a fix itself, and so can a reversal.
 - A reversal is a repair only if it's recorded as a fix, and is missing only where its target is in
   effect. So a list never says to apply a patch and then undo it.
+- A patch with several sources, such as one that copies a patch and undoes its reversal, continues
+  the longest of their chains of `undoes` links.
 - Where no fix decides the order, repairs come in the order that their fixing patches were recorded.
+  A withdrawn repair decides nothing about it.
 - Changes may fix each other in a circle by way of their copies, as when a patch that's applied again
   fixes its own reversal's fix. Rule 5 can't hold around such a circle, but each repair still comes
   after a reason for it.

@@ -358,6 +358,40 @@ test "a branch that restored a patch isn't told to undo it again" {
   })
 }
 
+fn missing_count(branch: Str) -> Int {
+  page = admin().get("/branches")
+  at = column(page, "items", "name").words().list().find(branch) else panic("it's on the page")
+  page.int_at("items.{at}.missing_count")
+}
+
+test "every report sees a withdrawal, though the reversal fixes a bug that no branch has" {
+  with_branches("a, b fixes a, b1 copies b, y, r undoes b1, r1 copies r", ann => {
+    _ = apply(ann, "old", "a")
+    expect missing_from("old") == "b" and missing_count("old") == 1 and affected_by("a") == "old"
+    record(ann, "r1 fixes y")
+    expect missing_from("old") == "" and missing_count("old") == 0 and affected_by("a") == ""
+  })
+}
+
+test "a patch that's applied again is wanted only while it's recorded as undoing the reversal" {
+  with_branches("a, b fixes a, r undoes b, r fixes b, again copies b", ann => {
+    _ = apply(ann, "old", "a")
+    expect missing_from("old") == ""
+    record(ann, "again undoes r")
+    expect missing_from("old") == "b"
+    expect ann.delete(link_path("again undoes r")).status() == 204
+    expect missing_from("old") == ""
+  })
+}
+
+test "a fix that puts a patch back doesn't let a later reversal withdraw it" {
+  with_branches("a, b fixes a, r undoes b, rr undoes r, rr fixes r, rrr undoes rr", ann => {
+    _ = apply(ann, "old", "a")
+    expect missing_from("old") == "b"
+    expect report("old").json_at("missing.0.undone_by") == `["r","rrr"]`
+  })
+}
+
 // ## The whole server
 
 const patch_count = 12

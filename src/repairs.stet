@@ -1,6 +1,7 @@
 // Follows repairs forward from the bugs that are in effect on a branch, and puts them in order.
 import ./changes { Change }
-import ./standing { Standing, Step }
+import ./standing { Standing, Step, is_in_effect }
+import ./withdrawals { Withdrawals }
 
 // The record that `patch` fixes `target`. The first makes the change `repair`, and the second made
 // the change `cause`.
@@ -14,16 +15,18 @@ spec fn is_called_for(repair: Change, standing: Standing, earlier: [Change], fix
 }
 
 // Returns the repairs that the branch lacks, in the order to apply them.
-pub fn missing(standing: Standing, fixes: [Fix]) -> List<Change> {
+pub fn missing(standing: Standing, fixes: [Fix], withdrawals: Withdrawals) -> List<Change> {
+  claim every repair in result { not withdrawals.has(repair) }
+
   // Each is lacking, and is for a bug that's in effect, or that a repair above it brings in.
   claim every at, repair in result {
     standing.lacks(repair) and is_called_for(repair, standing, result[..at], fixes)
   }
 
-  // None is left out, and none is listed twice.
+  // None is left out unless it's withdrawn, and none is listed twice.
   claim every fix in fixes {
     if standing.lacks(fix.repair) and (standing.has(fix.cause) or result.has(fix.cause)) {
-      result.has(fix.repair)
+      result.has(fix.repair) or withdrawals.has(fix.repair)
     }
   }
 
@@ -35,24 +38,26 @@ pub fn missing(standing: Standing, fixes: [Fix]) -> List<Change> {
     not standing.has(repair) and not result.has(repair.opposite())
   }
 
-  // A repair only joins the queue once it has a reason, so these claims don't depend on the ranks.
-  var queue = Queue { ranks: rank_repairs(fixes) }
-  queue.add(fixes.filter(fix => standing.has(fix.cause)))
+  wanted = fixes.filter(fix => not withdrawals.has(fix.repair))
 
-  by_cause = fixes.group_by(fix => fix.cause)
+  // A repair only joins the queue once it has a reason, so these claims don't depend on the ranks.
+  var queue = Queue { ranks: rank_repairs(wanted) }
+  queue.add(wanted.filter(fix => standing.has(fix.cause)))
+
+  by_cause = wanted.group_by(fix => fix.cause)
   var listed = List<Change>(), is_listed = Set<Change>()
   while queue.pop() is some(repair) {
     invariant every change: Change { is_listed.has(change) == listed.has(change) }
     invariant every at, change in listed { not listed[..at].has(change) }
     invariant every at, change in listed {
-      standing.lacks(change) and is_called_for(change, standing, listed[..at], fixes)
+      standing.lacks(change) and is_called_for(change, standing, listed[..at], wanted)
     }
 
     invariant every change: Change {
-      if queue.has(change) { is_called_for(change, standing, listed, fixes) }
+      if queue.has(change) { is_called_for(change, standing, listed, wanted) }
     }
 
-    invariant every fix in fixes {
+    invariant every fix in wanted {
       if standing.lacks(fix.repair) and (standing.has(fix.cause) or listed.has(fix.cause)) {
         listed.has(fix.repair) or queue.has(fix.repair)
       }
@@ -63,8 +68,8 @@ pub fn missing(standing: Standing, fixes: [Fix]) -> List<Change> {
     listed.push(repair)
 
     follow_ups = by_cause.get(repair) else continue
-    prove every fix in follow_ups { fixes.has(fix) and fix.cause == repair }
-    prove every fix in fixes {
+    prove every fix in follow_ups { wanted.has(fix) and fix.cause == repair }
+    prove every fix in wanted {
       if fix.cause == repair { follow_ups.has(fix) }
     }
 
@@ -74,12 +79,51 @@ pub fn missing(standing: Standing, fixes: [Fix]) -> List<Change> {
   listed
 }
 
-// A keeper who applies the whole list, from the top, then has an empty one.
-pub proof fn applying_the_list_empties_it(history: [Step], later: [Step], fixes: [Fix]) {
+// A keeper who applies the whole list, from the top, then has an empty one. The branch's history
+// grows from `history` to `later`, and `before` and `after` are as `Standing.after` claims.
+pub proof fn applying_the_list_empties_it(
+  history: [Step],
+  before: Standing,
+  later: [Step],
+  after: Standing,
+  fixes: [Fix],
+  withdrawals: Withdrawals,
+) {
+  require every change: Change { before.has(change) == is_in_effect(history, change) }
+  require every change: Change { after.has(change) == is_in_effect(later, change) }
   require history.size <= later.size and later[..history.size] == history
-  require later[history.size..].map(step => step.change) == missing(Standing.after(history), fixes)
+  require later[history.size..].map(step => step.change) == missing(before, fixes, withdrawals)
 
-  claim missing(Standing.after(later), fixes).is_empty()
+  claim missing(after, fixes, withdrawals).is_empty()
+
+  spec listed = missing(before, fixes, withdrawals)
+  prove every at in history.size..later.size { listed[at - history.size] == later[at].change }
+  prove every at in history.size..later.size { listed.has(later[at].change) }
+  prove every at, repair in listed { later[history.size + at].change == repair }
+
+  // The list never undoes itself, so all of it is now in effect, and nothing else has changed.
+  prove every repair in listed { after.has(repair) }
+  prove every change: Change {
+    if after.has(change) { before.has(change) or listed.has(change) }
+  }
+
+  prove every change: Change {
+    if before.has(change) { after.has(change) or listed.has(change.opposite()) }
+  }
+
+  // A change and its opposite are never both wanted, so the list made nothing newly lacking.
+  prove every fix in fixes {
+    if after.lacks(fix.repair) and not withdrawals.has(fix.repair) {
+      before.lacks(fix.repair) and not listed.has(fix.repair)
+    }
+  }
+
+  prove every fix in fixes {
+    if after.lacks(fix.repair) and not withdrawals.has(fix.repair) { not after.has(fix.cause) }
+  }
+
+  spec next = missing(after, fixes, withdrawals)
+  prove if next.size > 0 { is_called_for(next[0], after, next[..0], fixes) }
 }
 
 // Repairs that are waiting to be listed. The one with the lowest rank comes out first.

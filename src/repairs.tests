@@ -1,3 +1,4 @@
+import ./changes { Derivation }
 import ./standing { Step }
 
 // "a" puts a in, and "-a" takes it out.
@@ -13,6 +14,16 @@ fn standing_after(history: Str) -> Standing {
   Standing.after(history.words().map(word => Step { patch: word, change: change(word) }))
 }
 
+// Each reversal that's among `fixes` is the latest word on its base.
+fn withdrawals_by(fixes: [Fix]) -> Withdrawals {
+  reversals = fixes.filter(fix => fix.repair.is_reversal)
+  Withdrawals.of(reversals.map(fix => Derivation {
+    patch: fix.patch,
+    source: fix.repair.base,
+    undoes: true,
+  }))
+}
+
 // Takes fixes such as "b>a", which says that b fixes a.
 fn missing_after(history: Str, fixes: Str) -> Text {
   records = fixes.words().map(word => {
@@ -20,7 +31,7 @@ fn missing_after(history: Str, fixes: Str) -> Text {
     fix(patch, target else panic("a fix has a >"))
   })
 
-  found = missing(standing_after(history), records)
+  found = missing(standing_after(history), records, withdrawals_by(records))
   found.map(repair => "{if repair.is_reversal { "-" } else { "" }}{repair.base}").join(" ")
 }
 
@@ -45,7 +56,17 @@ test "a reversal can be a repair, or the cause of a bug" {
   expect missing_after("a", "-a>a f>-a") == "-a f"
   expect missing_after("a -a", "-a>a f>-a") == "f"
   expect missing_after(each("", "a", "a -a a"), "f>-a") == ""
-  expect missing_after("a", "b>a -b>b") == "b"
+}
+
+test "a withdrawn repair is never missing, and is a cause only where it's in effect" {
+  fixes = "b>a -b>b f>b c>a"
+  expect missing_after("a", "b>a -b>b") == ""
+  expect missing_after(each("a", "a b -b"), fixes) == "c"
+  expect missing_after("a b", fixes) == "-b f c"
+}
+
+test "a withdrawn repair has no say in the order of the others" {
+  expect missing_after("a", "b>d -b>b c>a d>a") == "c d"
 }
 
 test "a repair of several bugs is listed once, after all of their causes" {
@@ -64,7 +85,7 @@ test "changes that fix each other are each listed after a reason for them" {
 
 test "a long chain is listed in order" {
   fixes = List.filled_by(50_000, at => fix("{50_000 - at}", "{49_999 - at}"))
-  found = missing(standing_after("0"), fixes)
+  found = missing(standing_after("0"), fixes, withdrawals_by(fixes))
   expect found == List.filled_by(50_000, at => change("{at + 1}"))
 }
 
@@ -76,7 +97,11 @@ test "a repair comes after each missing repair that it fixes" (
   has: List<Age>,
 ) {
   fixes = pairs.filter(((a, b)) => a != b).map(((a, b)) => fix("{max(a, b)}", "{min(a, b)}"))
-  found = missing(standing_after("0 {has.first_items(2).map(age => "{age}").join(" ")}"), fixes)
+  found = missing(
+    standing_after("0 {has.first_items(2).map(age => "{age}").join(" ")}"),
+    fixes,
+    withdrawals_by(fixes),
+  )
   for record in fixes {
     if found.find(record.cause) is some(cause) and found.find(record.repair) is some(repair) {
       expect cause < repair

@@ -8,11 +8,12 @@ import server/verbs { Verbs }
 import ./access
 import ./advice { Candidate, Repair }
 import ./branches { Branch }
-import ./changes { Change }
+import ./changes { Change, Derivation }
 import ./names { BranchName, PatchId }
 import ./patches
 import ./repairs { Fix }
 import ./standing { Standing, Step }
+import ./withdrawals { Withdrawals }
 
 // A report covers a branch's whole history, so it may need far more than a usual request. Its work
 // goes in `request.compute`, so that other requests get their turns meanwhile.
@@ -29,7 +30,8 @@ data Report is Json { branch: Text, missing: List<Repair> }
 fn show_missing(_: SignedIn<Text>, edit tx: Tx, request: Request, name: BranchName) -> Report {
   steps = load_steps(edit tx, branches.find(edit tx, name).id.value)
   fixes = load_fixes(edit tx, steps.map(step => step.change))
-  missing = request.compute(() => repairs.missing(Standing.after(steps), fixes))
+  withdrawals = load_withdrawals(edit tx, request, fixes)
+  missing = request.compute(() => repairs.missing(Standing.after(steps), fixes, withdrawals))
   candidates = load_candidates(edit tx, missing)
   explained =
     request.compute(() => advice.explain(missing, Standing.after(steps), fixes, candidates))
@@ -55,7 +57,11 @@ fn list_branches(
 
   // Branches adopt mostly the same changes, so one search serves them all.
   fixes = load_fixes(edit tx, causes.keys())
-  counts = request.compute(() => standings.map(standing => repairs.missing(standing, fixes).size))
+  withdrawals = load_withdrawals(edit tx, request, fixes)
+  counts = request.compute(() => {
+    standings.map(standing => repairs.missing(standing, fixes, withdrawals).size)
+  })
+
   items = List.filled_by(counts.size, at => {
     Summary { name: page.items[at].name, keeper: page.items[at].keeper, missing_count: counts[at] }
   })
@@ -69,15 +75,23 @@ data Affected is Json { branches: List<Report> }
 // repairs.
 fn show_affected(_: SignedIn<Text>, edit tx: Tx, request: Request, id: PatchId) -> Affected {
   fixes = load_fixes(edit tx, [patches.find(edit tx, id).change])
+  withdrawals = load_withdrawals(edit tx, request, fixes)
   candidates = load_candidates(edit tx, fixes.map(fix => fix.repair))
   steps = load_steps_near(edit tx, fixes)
-  Affected { branches: request.compute(() => report_on_flagged(steps, fixes, candidates)) }
+  Affected {
+    branches: request.compute(() => report_on_flagged(steps, fixes, withdrawals, candidates)),
+  }
 }
 
-fn report_on_flagged(steps: [BranchStep], fixes: [Fix], candidates: [Candidate]) -> List<Report> {
+fn report_on_flagged(
+  steps: [BranchStep],
+  fixes: [Fix],
+  withdrawals: Withdrawals,
+  candidates: [Candidate],
+) -> List<Report> {
   steps.group_by(found => found.branch).filter_map((branch, history) => {
     standing = Standing.after(history.map(found => found.step))
-    missing = repairs.missing(standing, fixes)
+    missing = repairs.missing(standing, fixes, withdrawals)
     if missing.is_empty() { return none }
     Report { branch, missing: advice.explain(missing, standing, fixes, candidates) }
   })
@@ -142,6 +156,22 @@ fn load_fixes(edit tx: Tx, causes: [Change]) -> List<Fix> {
     cause = Change { base: row.cause, is_reversal: row.cause_is_reversal }
     Fix { patch: row.patch, target: row.target, repair: row.repair, cause }
   })
+}
+
+// Finds which of the repairs in `fixes` are withdrawn. The fix that disputes a base needn't be
+// among them, so it's looked for in all of the records, and every report gets the same answer.
+fn load_withdrawals(edit tx: Tx, request: Request, fixes: [Fix]) -> Withdrawals {
+  (recorded, links) = (access.patches(), access.links())
+  derivations = tx.all<Derivation>("""
+    select link.patch, link.target as source, link.kind = 'undoes' as undoes
+    from {recorded} derived join {links} on link.patch = derived.id and link.kind <> 'fixes'
+    where derived.base in (
+      select fixer.base
+      from {recorded} fixer join {links} on link.patch = fixer.id and link.kind = 'fixes'
+      where fixer.is_reversal and fixer.base = any({fixes.map(fix => fix.repair.base)}))
+    """)
+
+  request.compute(() => Withdrawals.of(derivations))
 }
 
 fn load_candidates(edit tx: Tx, changes: [Change]) -> List<Candidate> {
