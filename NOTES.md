@@ -16,7 +16,8 @@
 6. Only I, or staff, can change what my branch is recorded to have.
 7. The records never contradict themselves: no patch comes after itself, or makes two changes.
 8. If I apply my whole list from the top, and nothing else is recorded, my list is then empty.
-9. I'm never told to apply a withdrawn repair. All three reports agree on what is withdrawn.
+9. I'm never told to apply a withdrawn repair, and one that I'd otherwise lack is always shown as
+   withdrawn. All three reports agree on what is withdrawn.
 
 ## Other rules
 - A link has to name recorded patches. Ids are compared exactly, so a short hash isn't the long one.

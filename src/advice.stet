@@ -1,12 +1,20 @@
-// Says which patch to apply for each missing repair, and why.
+// Says which patch to apply for each missing repair, and why. Withdrawn ones get the same account.
 import json { Json }
 import sql { Row }
 import ./changes { Change }
 import ./repairs { Fix }
 import ./standing { Standing }
 
-// A recorded patch, and whether it has links of those two kinds.
-pub data Candidate is Row { id: Text, subject: Text, change: Change, copies: Bool, undoes: Bool }
+// A recorded patch, its place in the order of recording, and whether it has links of those two
+// kinds.
+pub data Candidate is Row {
+  id: Text,
+  number: Int,
+  subject: Text,
+  change: Change,
+  copies: Bool,
+  undoes: Bool,
+}
 
 pub data Repair is Json {
   patch: Text,  // the original
@@ -27,35 +35,52 @@ pub data Reason is Json {
   text: Text,
 }
 
-// `candidates` include all of the patches that share a base with a missing repair, oldest record
-// first.
+pub data Report is Json { branch: Text, missing: List<Repair>, withdrawn: List<Repair> }
+
+// `candidates` include all of the patches that share a base with one of these repairs, oldest
+// record first.
 pub fn explain(
+  branch: Str,
   missing: [Change],
+  withdrawn: Set<Change>,
   standing: Standing,
   fixes: [Fix],
   candidates: [Candidate],
-) -> List<Repair> {
+) -> Report {
   makers = candidates.group_by(candidate => candidate.change)
-  originals = Map.of(missing, change => (change, original(change, makers)))
+  listed = Map.of(missing, change => (change, original(change, makers)))
+  taken_back = withdrawn.map(change => original(change, makers)).sorted_by(patch => patch.number)
   by_repair = fixes.group_by(fix => fix.repair)
 
-  missing.map(change => {
-    chosen = originals.get(change) else panic("each missing repair has an original")
-    own_fixes = by_repair.get(change) else panic("each missing repair fixes something")
-    Repair {
-      patch: chosen.id,
-      subject: chosen.subject,
-      copies: ids_where(makers, change, other => other.id != chosen.id),
-      undone_by: ids_where(makers, change.opposite(), other => other.undoes),
-      undone_here_by: if change.is_reversal { none } else { standing.made_by(change.opposite()) },
-      reasons: own_fixes.filter_map(fix => reason(fix, standing, originals)),
-    }
-  })
+  Report {
+    branch,
+    missing: listed.map((_, chosen) => describe(chosen, standing, by_repair, makers, listed)),
+    withdrawn: taken_back.map(chosen => describe(chosen, standing, by_repair, makers, listed)),
+  }
+}
+
+fn describe(
+  chosen: Candidate,
+  standing: Standing,
+  by_repair: Map<Change, List<Fix>>,
+  makers: Map<Change, List<Candidate>>,
+  listed: Map<Change, Candidate>,
+) -> Repair {
+  change = chosen.change
+  own_fixes = by_repair.get(change) else panic("each repair fixes something")
+  Repair {
+    patch: chosen.id,
+    subject: chosen.subject,
+    copies: ids_where(makers, change, other => other.id != chosen.id),
+    undone_by: ids_where(makers, change.opposite(), other => other.undoes),
+    undone_here_by: if change.is_reversal { none } else { standing.made_by(change.opposite()) },
+    reasons: own_fixes.filter_map(fix => reason(fix, standing, listed)),
+  }
 }
 
 // For a reversal, that's the first one recorded which isn't a copy. Otherwise it's the base.
 fn original(change: Change, makers: Map<Change, List<Candidate>>) -> Candidate {
-  found = makers.get(change) else panic("some patch makes each missing repair")
+  found = makers.get(change) else panic("some patch makes each repair")
   found.first_where(patch => not patch.copies and patch.undoes == change.is_reversal)
     else panic("copies lead back to an original")
 }

@@ -62,3 +62,20 @@ pub fn Model.missing(self, history: [Int]) -> List<(Int, Bool)> {
 
   found.sorted()
 }
+
+// The withdrawn repairs that a branch would otherwise lack. Each is named by the first patch that
+// has its effect, and they're in order of number.
+pub fn Model.withdrawn(self, history: [Int]) -> List<Int> {
+  has = @replay(history)
+  causes = has + @missing(history)
+  numbers = List.filled_by(@patches.size, number => number)
+  numbers.filter(number => {
+    (original, puts_in) = @effect(number)
+    alike = numbers.filter(other => @effect(other) == @effect(number))
+    is_needed = alike.any(other => @patches[other].fixes.any(cause => causes.has(@effect(cause))))
+    number == alike[0]
+      and is_needed
+      and has.has((original, true)) != puts_in
+      and @is_withdrawn(number)
+  })
+}

@@ -126,6 +126,33 @@ pub proof fn applying_the_list_empties_it(
   prove if next.size > 0 { is_called_for(next[0], after, next[..0], fixes) }
 }
 
+// Returns the withdrawn repairs that would otherwise be on a branch's list, which is `listed`.
+pub fn withdrawn(
+  standing: Standing,
+  fixes: [Fix],
+  withdrawals: Withdrawals,
+  listed: [Change],
+) -> Set<Change> {
+  claim every repair: Change {
+    result.has(repair)
+      == (withdrawals.has(repair)
+        and standing.lacks(repair)
+        and is_called_for(repair, standing, listed, fixes))
+  }
+
+  is_listed = Set.of(listed)
+  var found = Set<Change>()
+  for fix in fixes {
+    if withdrawals.has(fix.repair)
+        and standing.lacks(fix.repair)
+        and (standing.has(fix.cause) or is_listed.has(fix.cause)) {
+      found.add(fix.repair)
+    }
+  }
+
+  found
+}
+
 // Repairs that are waiting to be listed. The one with the lowest rank comes out first.
 type Queue { ranks: Map<Change, Int>, waiting: Heap<Change> = Heap() }
 

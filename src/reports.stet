@@ -6,7 +6,7 @@ import server/http { Request, SignedIn }
 import server/owned
 import server/verbs { Verbs }
 import ./access
-import ./advice { Candidate, Repair }
+import ./advice { Candidate, Report }
 import ./branches { Branch }
 import ./changes { Change, Derivation }
 import ./names { BranchName, PatchId }
@@ -25,17 +25,15 @@ pub fn add_routes(edit router: http.Router<Text>) {
   })
 }
 
-data Report is Json { branch: Text, missing: List<Repair> }
-
 fn show_missing(_: SignedIn<Text>, edit tx: Tx, request: Request, name: BranchName) -> Report {
   steps = load_steps(edit tx, branches.find(edit tx, name).id.value)
   fixes = load_fixes(edit tx, steps.map(step => step.change))
   withdrawals = load_withdrawals(edit tx, request, fixes)
-  missing = request.compute(() => repairs.missing(Standing.after(steps), fixes, withdrawals))
-  candidates = load_candidates(edit tx, missing)
-  explained =
-    request.compute(() => advice.explain(missing, Standing.after(steps), fixes, candidates))
-  Report { branch: name, missing: explained }
+  standing = request.compute(() => Standing.after(steps))
+  missing = request.compute(() => repairs.missing(standing, fixes, withdrawals))
+  withdrawn = request.compute(() => repairs.withdrawn(standing, fixes, withdrawals, missing))
+  candidates = load_candidates(edit tx, missing + withdrawn.keys())
+  request.compute(() => advice.explain(name, missing, withdrawn, standing, fixes, candidates))
 }
 
 data Summary is Json { name: Text, keeper: Int, missing_count: Int }
@@ -93,7 +91,8 @@ fn report_on_flagged(
     standing = Standing.after(history.map(found => found.step))
     missing = repairs.missing(standing, fixes, withdrawals)
     if missing.is_empty() { return none }
-    Report { branch, missing: advice.explain(missing, standing, fixes, candidates) }
+    withdrawn = repairs.withdrawn(standing, fixes, withdrawals, missing)
+    advice.explain(branch, missing, withdrawn, standing, fixes, candidates)
   })
 }
 
@@ -177,7 +176,7 @@ fn load_withdrawals(edit tx: Tx, request: Request, fixes: [Fix]) -> Withdrawals 
 fn load_candidates(edit tx: Tx, changes: [Change]) -> List<Candidate> {
   links = access.links()
   tx.all<Candidate>("""
-    select id, subject, base, is_reversal,
+    select id, number, subject, base, is_reversal,
       exists (select from {links} where link.patch = patch.id and link.kind = 'copies') as copies,
       exists (select from {links} where link.patch = patch.id and link.kind = 'undoes') as undoes
     from {access.patches()} where base = any({changes.map(change => change.base)})
