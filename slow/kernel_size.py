@@ -37,6 +37,21 @@ insert into applied (branch, position, patch)
 analyze patch, link, branch, applied;
 """
 
+# This reverts 10,000 of the first repairs, each by a patch that's recorded as fixing it.
+REVERTS = """
+create temporary view revert as
+  select 'r' || n as id, md5(n::text) as source from generate_series(30001, 40000) n;
+insert into patch (id, subject, base, is_reversal, recorded_by)
+  select id, 'a revert', source, true, 1 from revert;
+insert into link select id, kind, source, 1 from revert, unnest(array['undoes', 'fixes']) kind;
+analyze patch, link;
+"""
+
+
+def load(statements):
+    psql = ["psql", "-q", "-v", "ON_ERROR_STOP=1", os.environ["DATABASE_URL"]]
+    subprocess.run(psql, input=statements, text=True, check=True)
+
 
 def original(number):
     return hashlib.md5(str(number).encode()).hexdigest()
@@ -48,8 +63,7 @@ def missing(branch):
 
 with running() as server:
     with timed("load a million patches"):
-        psql = ["psql", "-q", "-v", "ON_ERROR_STOP=1", os.environ["DATABASE_URL"]]
-        subprocess.run(psql, input=RECORDS, text=True, check=True)
+        load(RECORDS)
     with timed("record a patch"):
         call("POST", "/patches", {"id": "new", "subject": "New", "copies": original(1)}, 201)
     with timed("insert an entry at the start of 30,000"):
@@ -66,3 +80,16 @@ with running() as server:
     with timed("list a page of branches"):
         counts = [branch["missing_count"] for branch in call("GET", "/branches")["items"]]
         assert counts == [120000, 120000, 100, 1000] + [120000] * 6
+
+    load(REVERTS)
+    with timed("find the branches that one reverted repair's cause affects"):
+        affected = call("GET", f"/patches/{original(1)}/affected")["branches"]
+        assert [branch["branch"] for branch in affected] == ["b11"]
+    with timed("report 80,000 repairs and 10,000 withdrawn, for a branch of 30,000 patches"):
+        report = call("GET", "/branches/b1/missing")
+        assert len(report["missing"]) == 80000
+        withdrawn = [repair["patch"] for repair in report["withdrawn"]]
+        assert withdrawn == [original(n) for n in range(30001, 40001)]
+    with timed("list a page of branches, with 10,000 repairs withdrawn"):
+        counts = [branch["missing_count"] for branch in call("GET", "/branches")["items"]]
+        assert counts == [80000, 80000, 10100, 1000] + [80000] * 6

@@ -1,10 +1,11 @@
 #!/usr/bin/env python3
-"""Sends the built program its largest requests, a long chain of repairs, and many writes at once."""
+"""Sends the built program its largest requests, long chains of links, and many writes at once."""
 from concurrent.futures import ThreadPoolExecutor
 
 from service import call, running, timed
 
 COUNT = 1000
+REVERSALS = 201
 ids = [f"{number:0100}" for number in range(COUNT)]
 copy_ids = [f"c{number:099}" for number in range(COUNT)]
 
@@ -43,3 +44,16 @@ with running(), ThreadPoolExecutor(8) as pool:
         assert [b["missing_count"] for b in call("GET", "/branches")["items"]] == [COUNT, 1]
         affected = call("GET", f"/patches/{ids[0]}/affected")["branches"]
         assert [len(branch["missing"]) for branch in affected] == [COUNT, 1]
+
+    # The second patch is undone and restored, over and over. The rest of the chain hangs on it.
+    words = [ids[1]] + [f"r{number:099}" for number in range(REVERSALS)]
+    with timed("undo one repair by a long chain of reversals"):
+        for earlier, later in zip(words, words[1:]):
+            add_patch(later, undoes=earlier)
+        call("PUT", f"/patches/{words[1]}/fixes/{ids[1]}", expect=204)
+    with timed("report what's withdrawn"):
+        report = call("GET", "/branches/behind/missing")
+        assert report["missing"] == []
+        assert [repair["undone_by"] for repair in report["withdrawn"]] == [words[1::2]]
+        add_patch("restored", undoes=words[-1])
+        assert missing("behind") == ids[1:] + ["last"]
