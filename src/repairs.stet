@@ -48,7 +48,6 @@ pub fn missing(standing: Standing, fixes: [Fix], withdrawals: Withdrawals) -> Li
   var listed = List<Change>(), is_listed = Set<Change>()
   while queue.pop() is some(repair) {
     invariant every change: Change { is_listed.has(change) == listed.has(change) }
-    invariant every at, change in listed { not listed[..at].has(change) }
     invariant every at, change in listed {
       standing.lacks(change) and is_called_for(change, standing, listed[..at], wanted)
     }
@@ -97,18 +96,11 @@ pub proof fn applying_the_list_empties_it(
   claim missing(after, fixes, withdrawals).is_empty()
 
   spec listed = missing(before, fixes, withdrawals)
-  prove every at in history.size..later.size { listed[at - history.size] == later[at].change }
-  prove every at in history.size..later.size { listed.has(later[at].change) }
-  prove every at, repair in listed { later[history.size + at].change == repair }
 
   // The list never undoes itself, so all of it is now in effect, and nothing else has changed.
   prove every repair in listed { after.has(repair) }
   prove every change: Change {
     if after.has(change) { before.has(change) or listed.has(change) }
-  }
-
-  prove every change: Change {
-    if before.has(change) { after.has(change) or listed.has(change.opposite()) }
   }
 
   // A change and its opposite are never both wanted, so the list made nothing newly lacking.
@@ -117,13 +109,6 @@ pub proof fn applying_the_list_empties_it(
       before.lacks(fix.repair) and not listed.has(fix.repair)
     }
   }
-
-  prove every fix in fixes {
-    if after.lacks(fix.repair) and not withdrawals.has(fix.repair) { not after.has(fix.cause) }
-  }
-
-  spec next = missing(after, fixes, withdrawals)
-  prove if next.size > 0 { is_called_for(next[0], after, next[..0], fixes) }
 }
 
 // Returns the withdrawn repairs that would otherwise be on a branch's list, which is `listed`.
