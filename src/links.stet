@@ -29,10 +29,11 @@ pub fn add(edit tx: Tx, user: MaybeStaff<Text>, link: Link) {
     on conflict do nothing
     """)
 
-  if link.kind != :fixes { store_changes(edit tx, link) }
+  var touched: List<Text> = [link.patch]
+  if link.kind != :fixes { touched.append(store_changes(edit tx, link)) }
 
   // Every branch with the bug would seem to have its repair, and would never be told.
-  if is_own_repair(edit tx, link.patch) {
+  if has_own_repair(edit tx, touched) {
     fail error.conflict(
       "A patch can't be both a copy of a change and its fix.",
       code: "fixes_itself",
@@ -48,7 +49,7 @@ pub fn retract(edit tx: Tx, user: MaybeStaff<Text>, link: Link) {
     fail error.forbidden("Only whoever recorded a link, or staff, can retract it.")
   }
 
-  if link.kind != :fixes { store_changes(edit tx, link) }
+  if link.kind != :fixes { _ = store_changes(edit tx, link) }
 }
 
 // Whether links of any kind lead from `start` to `goal`, or they're the same patch.
@@ -64,16 +65,16 @@ fn leads_to(edit tx: Tx, start: Str, goal: Str) -> Bool {
     """))
 }
 
-// Whether the change that `patch` makes is recorded as fixing itself.
-fn is_own_repair(edit tx: Tx, patch: Str) -> Bool {
+// Whether a change that any of these patches makes is recorded as fixing itself.
+fn has_own_repair(edit tx: Tx, ids: [Text]) -> Bool {
   patches = access.patches()
   row.required(tx.one<Bool>("""
     select exists (
-      select from {patches} given
+      select from (select distinct base, is_reversal from {patches} where id = any({ids})) given
       join {patches} fixer using (base, is_reversal)
       join {access.links()} on link.patch = fixer.id and link.kind = 'fixes'
       join {patches} fixed on fixed.id = link.target
-      where given.id = {patch} and fixed.base = given.base and fixed.is_reversal = given.is_reversal)
+      where fixed.base = given.base and fixed.is_reversal = given.is_reversal)
     """))
 }
 
@@ -81,7 +82,8 @@ data StoredChange is Row { id: Text, change: Change }
 
 // Works out the changes afresh, for each patch that shares a base with an end of `link`. No copy or
 // reversal leads out of that group, so adding or retracting the link can't affect any other.
-fn store_changes(edit tx: Tx, link: Link) {
+// Returns the patches whose change is now a different one.
+fn store_changes(edit tx: Tx, link: Link) -> List<Text> {
   patches = access.patches()
   group = tx.all<StoredChange>("""
     select id, base, is_reversal from {patches}
@@ -102,10 +104,14 @@ fn store_changes(edit tx: Tx, link: Link) {
     )
   }
 
+  var moved = List<Text>()
   for stored in group {
     change = resolved.get(stored.id) else panic("each patch is a base, or is derived from one")
     if change != stored.change {
       tx.save(patches, stored, StoredChange { id: stored.id, change })
+      moved.push(stored.id)
     }
   }
+
+  moved
 }

@@ -109,6 +109,20 @@ test "links that contradict the records are refused" {
   })
 }
 
+test "a link is refused if a patch that it carries along would become its own fix" {
+  (records, sentence) = each(
+    ("a, b, r undoes a, s undoes b, s fixes r", "b copies a"),
+    ("a, b, r undoes a, s undoes b, r fixes s", "b copies a"),
+    ("a, b, s undoes b, s fixes a", "b undoes a"),
+  )
+
+  with_server(() => {
+    record(admin(), records)
+    expect refusal(admin().put(link_path(sentence), "")) == "409 fixes_itself"
+    expect ["a", "b", "s"].map(change_of) == ["+a", "+b", "-b"]
+  })
+}
+
 test "a link is retracted only by whoever first recorded it, or by staff" {
   with_server(() => {
     (ann, bo) = (add_member("ann"), add_member("bo"))
