@@ -38,8 +38,8 @@
   effect. So a list never says to apply a patch and then undo it.
 - A patch with several sources, such as one that copies a patch and undoes its reversal, continues
   the longest of their chains of `undoes` links.
-- Where no fix decides the order, repairs come in the order that their fixing patches were recorded.
-  A withdrawn repair decides nothing about it.
-- Changes may fix each other in a circle by way of their copies, as when a patch that's applied again
-  fixes its own reversal's fix. Rule 5 can't hold around such a circle, but each repair still comes
-  after a reason for it.
+- Repairs come in the order that their fixing patches were recorded, except that each moves ahead of
+  whatever fixes it, even a repair that the branch has. A withdrawn repair decides nothing about it.
+- Changes may fix each other in a circle by way of their copies, as when a copy of a patch fixes that
+  patch's own fix. Rule 5 can't hold around a circle whose repairs are all missing, but each still
+  comes after a reason for it. The rule holds for every other pair on the list.

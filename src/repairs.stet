@@ -39,24 +39,97 @@ pub fn missing(standing: Standing, fixes: [Fix], withdrawals: Withdrawals) -> Li
   }
 
   wanted = fixes.filter(fix => not withdrawals.has(fix.repair))
+  listed = follow(standing, wanted)
+  prove listed.is_empty() or is_called_for(listed[0], standing, [], wanted)
+  places = places_in(listed)
+  if not wanted.any(fix => is_out_of_order(fix, places)) { return listed }
+
+  // Only a circle upsets the order. It may pass through a repair that isn't missing, so the missing
+  // ones are put in order again by themselves.
+  own_fixes = wanted.filter(fix => places.has(fix.repair)).sorted_by(fix => places[fix.repair])
+  prove every fix in own_fixes { wanted.has(fix) and listed.has(fix.repair) }
+  prove every fix in wanted {
+    if listed.has(fix.repair) { own_fixes.has(fix) }
+  }
+
+  reordered = follow(standing, own_fixes)
+  proof none_is_lost(standing, wanted, listed, reordered, listed.size)
+  reordered
+}
+
+// A list that leaves out no called-for repair among `listed` has the first `count` of them.
+proof fn none_is_lost(
+  standing: Standing,
+  fixes: [Fix],
+  listed: [Change],
+  other: [Change],
+  count: Int,
+) {
+  require 0 <= count <= listed.size
+  require every at, repair in listed {
+    standing.lacks(repair) and is_called_for(repair, standing, listed[..at], fixes)
+  }
+
+  require every fix in fixes {
+    if listed.has(fix.repair) and (standing.has(fix.cause) or other.has(fix.cause)) {
+      other.has(fix.repair)
+    }
+  }
+
+  claim every at in 0..count { other.has(listed[at]) }
+
+  if count > 0 {
+    none_is_lost(standing, fixes, listed, other, count - 1)
+    prove every repair in listed[..count - 1] { other.has(repair) }
+    prove other.has(listed[count - 1])
+  }
+}
+
+fn places_in(listed: [Change]) -> Map<Change, Int> {
+  claim every repair: Change { result.has(repair) == listed.has(repair) }
+  claim every repair, at in result { listed.get(at) == repair }
+
+  var places = Map<Change, Int>()
+  for at, repair in listed { places[repair] = at }
+
+  places
+}
+
+fn is_out_of_order(fix: Fix, places: Map<Change, Int>) -> Bool {
+  places.get(fix.cause) is some(cause) and places.get(fix.repair) is some(repair) and repair < cause
+}
+
+// Lists each repair that the branch lacks, once a bug that's in effect or is listed calls for it.
+fn follow(standing: Standing, fixes: [Fix]) -> List<Change> {
+  claim every at, repair in result {
+    standing.lacks(repair) and is_called_for(repair, standing, result[..at], fixes)
+  }
+
+  claim every fix in fixes {
+    if standing.lacks(fix.repair) and (standing.has(fix.cause) or result.has(fix.cause)) {
+      result.has(fix.repair)
+    }
+  }
+
+  claim every at, repair in result { not result[..at].has(repair) }
 
   // A repair only joins the queue once it has a reason, so these claims don't depend on the ranks.
-  var queue = Queue { ranks: rank_repairs(wanted) }
-  queue.add(wanted.filter(fix => standing.has(fix.cause)))
+  var queue = Queue { ranks: rank_repairs(fixes) }
+  queue.add(fixes.filter(fix => standing.has(fix.cause)))
 
-  by_cause = wanted.group_by(fix => fix.cause)
+  by_cause = fixes.group_by(fix => fix.cause)
   var listed = List<Change>(), is_listed = Set<Change>()
   while queue.pop() is some(repair) {
     invariant every change: Change { is_listed.has(change) == listed.has(change) }
     invariant every at, change in listed {
-      standing.lacks(change) and is_called_for(change, standing, listed[..at], wanted)
+      standing.lacks(change) and is_called_for(change, standing, listed[..at], fixes)
     }
 
     invariant every change: Change {
-      if queue.has(change) { is_called_for(change, standing, listed, wanted) }
+      if queue.has(change) { is_called_for(change, standing, listed, fixes) }
     }
 
-    invariant every fix in wanted {
+    invariant every fix in fixes {
       if standing.lacks(fix.repair) and (standing.has(fix.cause) or listed.has(fix.cause)) {
         listed.has(fix.repair) or queue.has(fix.repair)
       }
@@ -67,8 +140,8 @@ pub fn missing(standing: Standing, fixes: [Fix], withdrawals: Withdrawals) -> Li
     listed.push(repair)
 
     follow_ups = by_cause.get(repair) else continue
-    prove every fix in follow_ups { wanted.has(fix) and fix.cause == repair }
-    prove every fix in wanted {
+    prove every fix in follow_ups { fixes.has(fix) and fix.cause == repair }
+    prove every fix in fixes {
       if fix.cause == repair { follow_ups.has(fix) }
     }
 

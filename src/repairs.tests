@@ -83,6 +83,11 @@ test "changes that fix each other are each listed after a reason for them" {
   expect missing_after("a", "d>a d>c b>a c>b b>c") == "b c d"
 }
 
+test "a circle doesn't upset the order if the branch has one of its repairs" {
+  expect missing_after("a d", "b>a c>a c>b d>c b>d") == "b c"
+  expect missing_after("a d", "y>a b>a c>a c>b d>c b>d x>a") == "y b c x"
+}
+
 test "a long chain is listed in order" {
   fixes = List.filled_by(50_000, at => fix("{50_000 - at}", "{49_999 - at}"))
   found = missing(standing_after("0"), fixes, withdrawals_by(fixes))
@@ -105,6 +110,45 @@ test "a repair comes after each missing repair that it fixes" (
   for record in fixes {
     if found.find(record.cause) is some(cause) and found.find(record.repair) is some(repair) {
       expect cause < repair
+    }
+  }
+}
+
+// Whether `start` fixes `goal`, or does so by way of other repairs among `listed`.
+fn leads_back(start: Change, goal: Change, listed: [Change], fixes: [Fix]) -> Bool {
+  var reached: List<Change> = [start]
+  for _ in listed {
+    for record in fixes {
+      if reached.has(record.repair) and listed.has(record.cause) {
+        reached.push_unique(record.cause)
+      }
+    }
+  }
+
+  reached.has(goal)
+}
+
+// It tries every way for four repairs to fix each other, and for two of them to fix the bug in a.
+test "a repair only comes before one that it fixes if they're in a circle of missing repairs" {
+  history = each("a", "a d", "a b", "a d e")
+  var possible: List<Fix> = [fix("b", "a"), fix("c", "a")]
+  for patch in ["b", "c", "d", "e"] {
+    for target in ["b", "c", "d", "e"] {
+      if patch != target { possible.push(fix(patch, target)) }
+    }
+  }
+
+  for chosen in 0..(1 << possible.size) {
+    var fixes = List<Fix>()
+    for at, record in possible {
+      if (chosen >> at) % 2 == 1 { fixes.push(record) }
+    }
+
+    found = missing(standing_after(history), fixes, withdrawals_by(fixes))
+    for record in fixes {
+      if found.find(record.cause) is some(cause) and found.find(record.repair) is some(repair) {
+        expect cause < repair or leads_back(record.cause, record.repair, found, fixes)
+      }
     }
   }
 }
