@@ -1,4 +1,6 @@
 // Follows repairs forward from the bugs that are in effect on a branch, and puts them in order.
+part proofs/repairs
+
 import ./changes { Change }
 import ./standing { Standing, Step, is_in_effect }
 import ./withdrawals { Withdrawals }
@@ -13,6 +15,29 @@ spec fn is_called_for(repair: Change, standing: Standing, earlier: [Change], fix
     fix.repair == repair and (standing.has(fix.cause) or earlier.has(fix.cause))
   }
 }
+
+// No repair in `listed` comes before one that it fixes.
+spec fn is_in_order(listed: [Change], fixes: [Fix]) -> Bool {
+  every fix in fixes {
+    every at, repair in listed {
+      if repair == fix.cause { not listed[..at].has(fix.repair) }
+    }
+  }
+}
+
+spec fn number_of(change: Change, numbers: Map<Change, Int>) -> Int { numbers.get(change) else 0 }
+
+// Each of `repairs` has a higher number than those of them that it fixes. There are such numbers
+// unless some of them fix each other in a circle.
+spec fn climbs(repairs: [Change], fixes: [Fix], numbers: Map<Change, Int>) -> Bool {
+  every fix in fixes {
+    if repairs.has(fix.cause) and repairs.has(fix.repair) {
+      number_of(fix.cause, numbers) < number_of(fix.repair, numbers)
+    }
+  }
+}
+
+spec fn repairs_in(fixes: [Fix]) -> [Change] { fixes.map(fix => fix.repair) }
 
 // Returns the repairs that the branch lacks, in the order to apply them.
 pub fn missing(standing: Standing, fixes: [Fix], withdrawals: Withdrawals) -> List<Change> {
@@ -32,6 +57,11 @@ pub fn missing(standing: Standing, fixes: [Fix], withdrawals: Withdrawals) -> Li
 
   claim every at, repair in result { not result[..at].has(repair) }
 
+  // Each comes after all of the others that it fixes, unless the list has a circle.
+  claim every numbers: Map<Change, Int> {
+    if climbs(result, fixes, numbers) { is_in_order(result, fixes) }
+  }
+
   // Nobody is alarmed over bugs that they don't have, or told to apply a patch and then undo it.
   claim if every fix in fixes { not standing.has(fix.cause) } { result.is_empty() }
   claim every repair in result {
@@ -42,7 +72,12 @@ pub fn missing(standing: Standing, fixes: [Fix], withdrawals: Withdrawals) -> Li
   listed = follow(standing, wanted)
   prove listed.is_empty() or is_called_for(listed[0], standing, [], wanted)
   places = places_in(listed)
-  if not wanted.any(fix => is_out_of_order(fix, places)) { return listed }
+  if not wanted.any(fix => is_out_of_order(fix, places)) {
+    prove every at, repair in listed { places.get(repair) == at }
+    prove is_in_order(listed, wanted)
+    prove is_in_order(listed, fixes)
+    return listed
+  }
 
   // Only a circle upsets the order. It may pass through a repair that isn't missing, so the missing
   // ones are put in order again by themselves.
@@ -54,35 +89,17 @@ pub fn missing(standing: Standing, fixes: [Fix], withdrawals: Withdrawals) -> Li
 
   reordered = follow(standing, own_fixes)
   proof none_is_lost(standing, wanted, listed, reordered, listed.size)
+  prove every repair in repairs_in(own_fixes) { reordered.has(repair) }
+  prove every numbers: Map<Change, Int> {
+    if climbs(reordered, fixes, numbers) { climbs(repairs_in(own_fixes), own_fixes, numbers) }
+  }
+
+  prove every fix in fixes {
+    if reordered.has(fix.repair) { own_fixes.has(fix) }
+  }
+
+  prove if is_in_order(reordered, own_fixes) { is_in_order(reordered, fixes) }
   reordered
-}
-
-// A list that leaves out no called-for repair among `listed` has the first `count` of them.
-proof fn none_is_lost(
-  standing: Standing,
-  fixes: [Fix],
-  listed: [Change],
-  other: [Change],
-  count: Int,
-) {
-  require 0 <= count <= listed.size
-  require every at, repair in listed {
-    standing.lacks(repair) and is_called_for(repair, standing, listed[..at], fixes)
-  }
-
-  require every fix in fixes {
-    if listed.has(fix.repair) and (standing.has(fix.cause) or other.has(fix.cause)) {
-      other.has(fix.repair)
-    }
-  }
-
-  claim every at in 0..count { other.has(listed[at]) }
-
-  if count > 0 {
-    none_is_lost(standing, fixes, listed, other, count - 1)
-    prove every repair in listed[..count - 1] { other.has(repair) }
-    prove other.has(listed[count - 1])
-  }
 }
 
 fn places_in(listed: [Change]) -> Map<Change, Int> {
@@ -113,8 +130,14 @@ fn follow(standing: Standing, fixes: [Fix]) -> List<Change> {
 
   claim every at, repair in result { not result[..at].has(repair) }
 
-  // A repair only joins the queue once it has a reason, so these claims don't depend on the ranks.
+  claim every numbers: Map<Change, Int> {
+    if climbs(repairs_in(fixes), fixes, numbers) { is_in_order(result, fixes) }
+  }
+
+  // A repair only joins the queue once it has a reason, so only the order depends on the ranks.
   var queue = Queue { ranks: rank_repairs(fixes) }
+  spec ranks = queue.ranks
+  spec has_no_circle = climbs(repairs_in(fixes), fixes, ranks)
   queue.add(fixes.filter(fix => standing.has(fix.cause)))
 
   by_cause = fixes.group_by(fix => fix.cause)
@@ -135,6 +158,21 @@ fn follow(standing: Standing, fixes: [Fix]) -> List<Change> {
       }
     }
 
+    invariant identical(queue.ranks, ranks)
+
+    // A follow-up ranks above its cause, so the ranks on the list only rise.
+    invariant every waiting: Change {
+      if has_no_circle and queue.has(waiting) {
+        every done in listed { number_of(done, ranks) <= number_of(waiting, ranks) }
+      }
+    }
+
+    invariant if has_no_circle {
+      every at, change in listed {
+        every done in listed[..at] { number_of(done, ranks) <= number_of(change, ranks) }
+      }
+    }
+
     if is_listed.has(repair) or not standing.lacks(repair) { continue }
     is_listed.add(repair)
     listed.push(repair)
@@ -145,9 +183,14 @@ fn follow(standing: Standing, fixes: [Fix]) -> List<Change> {
       if fix.cause == repair { follow_ups.has(fix) }
     }
 
+    prove if has_no_circle {
+      every fix in follow_ups { number_of(repair, ranks) < number_of(fix.repair, ranks) }
+    }
+
     queue.add(follow_ups)
   }
 
+  prove every repair in listed { repairs_in(fixes).has(repair) }
   listed
 }
 
@@ -212,31 +255,40 @@ pub fn withdrawn(
 }
 
 // Repairs that are waiting to be listed. The one with the lowest rank comes out first.
-type Queue { ranks: Map<Change, Int>, waiting: Heap<Change> = Heap() }
+type Queue { ranks: Map<Change, Int>, waiting: Heap<Ranked> = Heap() }
+  claim is_heap(@waiting.items(), comes_first)
+  claim every item in @waiting.items() { item.rank == number_of(item.repair, @ranks) }
 
-spec fn Queue.has(self, repair: Change) -> Bool { @waiting.items().has(repair) }
+data Ranked { rank: Int, repair: Change }
+
+fn comes_first(a: Ranked, b: Ranked) -> Bool { a.rank < b.rank }
+
+spec fn Queue.has(self, repair: Change) -> Bool {
+  any item in @waiting.items() { item.repair == repair }
+}
 
 fn Queue.add(edit self, fixes: [Fix]) {
+  claim identical(@ranks, old @ranks)
   claim every repair: Change {
     @has(repair) == ((old self).has(repair) or any fix in fixes { fix.repair == repair })
   }
 
   for fix in fixes {
-    @waiting.push(fix.repair, (a, b) => rank_of(a, @ranks) < rank_of(b, @ranks))
+    rank = @ranks.get(fix.repair) else panic("every repair has a rank")
+    @waiting.push(Ranked { rank, repair: fix.repair }, comes_first)
   }
 }
 
 fn Queue.pop(edit self) -> Change? {
+  claim identical(@ranks, old @ranks)
   claim every repair: Change { (old self).has(repair) == (@has(repair) or result == repair) }
-  claim if result is none {
-    every repair: Change { not @has(repair) }
+  claim every repair: Change {
+    if @has(repair) {
+      result is some(first) and number_of(first, @ranks) <= number_of(repair, @ranks)
+    }
   }
 
-  @waiting.pop((a, b) => rank_of(a, @ranks) < rank_of(b, @ranks))
-}
-
-fn rank_of(repair: Change, ranks: Map<Change, Int>) -> Int {
-  ranks.get(repair) else panic("every repair has a rank")
+  (try @waiting.pop(comes_first)).repair
 }
 
 type Visit = enter(Change) | leave(Change)
@@ -245,17 +297,56 @@ type Visit = enter(Change) | leave(Change)
 // it. Changes can fix each other in a circle, by way of their copies, and no order suits all of
 // those.
 fn rank_repairs(fixes: [Fix]) -> Map<Change, Int> {
+  claim every numbers: Map<Change, Int> {
+    if climbs(repairs_in(fixes), fixes, numbers) { climbs(repairs_in(fixes), fixes, result) }
+  }
+
   by_repair = fixes.group_by(fix => fix.repair)
   var ranks = Map<Change, Int>(), entered = Set<Change>()
   var visits = fixes.reversed().map(fix => Visit.enter(fix.repair))
 
   while visits.pop() is some(visit) {
+    invariant every repair, rank in ranks { rank < ranks.size and entered.has(repair) }
+    invariant every repair in entered { ranks.has(repair) or visits.has(:leave(repair)) }
+    invariant every fix in fixes { entered.has(fix.repair) or visits.has(:enter(fix.repair)) }
+    invariant every at, pending in visits {
+      if pending is :leave(repair) {
+        entered.has(repair) and not ranks.has(repair) and not visits[..at].has(pending)
+      }
+    }
+
+    invariant every numbers: Map<Change, Int> {
+      if climbs(repairs_in(fixes), fixes, numbers) { descends(visits, fixes, numbers) }
+    }
+
+    invariant every numbers: Map<Change, Int> {
+      if climbs(repairs_in(fixes), fixes, numbers) { awaits_causes(visits, fixes, ranks) }
+    }
+
+    invariant every numbers: Map<Change, Int> {
+      if climbs(repairs_in(fixes), fixes, numbers) { ranks_causes_first(fixes, ranks) }
+    }
+
     match visit {
       :leave(repair) => ranks[repair] = ranks.size
       :enter(repair) => if not entered.has(repair) and by_repair.get(repair) is some(own_fixes) {
         entered.add(repair)
         visits.push(:leave(repair))
+        spec below = visits
+        prove every numbers: Map<Change, Int> {
+          if climbs(repairs_in(fixes), fixes, numbers) {
+            every at in 0..below.size - 1 { awaits_causes_at(below, at, fixes, ranks) }
+          }
+        }
+
         for fix in reverse own_fixes { visits.push(:enter(fix.cause)) }
+        prove below.is_prefix_of(visits)
+        prove every fix in own_fixes { visits[below.size..].has(:enter(fix.cause)) }
+        prove every fix in fixes {
+          if fix.repair == repair { own_fixes.has(fix) }
+        }
+
+        proof causes_are_awaited(below, visits, repair, fixes, ranks)
       }
     }
   }
