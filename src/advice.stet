@@ -1,8 +1,7 @@
 // Says which patch to apply for each missing repair, and why. Withdrawn ones get the same account.
 import json { Json }
 import sql { Row }
-import ./changes { Change }
-import ./repairs { Fix }
+import ./changes { Change, Fix }
 import ./standing { Standing }
 
 // A recorded patch, its place in the order of recording, and whether it has links of those two

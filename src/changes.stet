@@ -12,11 +12,19 @@ pub fn Change.opposite(self) -> Change {
   Change { base: @base, is_reversal: not @is_reversal }
 }
 
+// The record that `patch` fixes `target`. The first makes the change `repair`, and the second made
+// the change `cause`.
+pub data Fix { patch: Text, target: Text, repair: Change, cause: Change }
+
 // The record that `patch` copies `source`, or undoes it.
 pub data Derivation is Row { patch: Text, source: Text, undoes: Bool }
 
 fn Derivation.change_from(self, of_source: Change) -> Change {
   if @undoes { of_source.opposite() } else { of_source }
+}
+
+pub spec fn is_base(patch: Text, derivations: [Derivation]) -> Bool {
+  every link in derivations { link.patch != patch }
 }
 
 // The records give a patch two different changes, or no way back to a base.

@@ -1,13 +1,9 @@
 // Follows repairs forward from the bugs that are in effect on a branch, and puts them in order.
 part proofs/repairs
 
-import ./changes { Change }
+import ./changes { Change, Derivation, Fix, is_base }
 import ./standing { Standing, Step, is_in_effect }
-import ./withdrawals { Withdrawals }
-
-// The record that `patch` fixes `target`. The first makes the change `repair`, and the second made
-// the change `cause`.
-pub data Fix { patch: Text, target: Text, repair: Change, cause: Change }
+import ./withdrawals { Withdrawals, defies_latest_word }
 
 // Whether `repair` fixes a bug that the branch has, or would have once it had applied `earlier`.
 spec fn is_called_for(repair: Change, standing: Standing, earlier: [Change], fixes: [Fix]) -> Bool {
@@ -41,7 +37,9 @@ spec fn repairs_in(fixes: [Fix]) -> [Change] { fixes.map(fix => fix.repair) }
 
 // Returns the repairs that the branch lacks, in the order to apply them.
 pub fn missing(standing: Standing, fixes: [Fix], withdrawals: Withdrawals) -> List<Change> {
-  claim every repair in result { not withdrawals.has(repair) }
+  claim every fix in fixes {
+    if withdrawals.has(fix) { not result.has(fix.repair) }
+  }
 
   // Each is lacking, and is for a bug that's in effect, or that a repair above it brings in.
   claim every at, repair in result {
@@ -51,7 +49,7 @@ pub fn missing(standing: Standing, fixes: [Fix], withdrawals: Withdrawals) -> Li
   // None is left out unless it's withdrawn, and none is listed twice.
   claim every fix in fixes {
     if standing.lacks(fix.repair) and (standing.has(fix.cause) or result.has(fix.cause)) {
-      result.has(fix.repair) or withdrawals.has(fix.repair)
+      result.has(fix.repair) or withdrawals.has(fix)
     }
   }
 
@@ -68,7 +66,7 @@ pub fn missing(standing: Standing, fixes: [Fix], withdrawals: Withdrawals) -> Li
     not standing.has(repair) and not result.has(repair.opposite())
   }
 
-  wanted = fixes.filter(fix => not withdrawals.has(fix.repair))
+  wanted = fixes.filter(fix => not withdrawals.has(fix))
   listed = follow(standing, wanted)
   prove listed.is_empty() or is_called_for(listed[0], standing, [], wanted)
   places = places_in(listed)
@@ -194,6 +192,22 @@ fn follow(standing: Standing, fixes: [Fix]) -> List<Change> {
   listed
 }
 
+// A repair that the branch needs is left off its list only for going against the latest word.
+pub proof fn only_the_latest_word_drops_a_repair(
+  standing: Standing,
+  fixes: [Fix],
+  derivations: [Derivation],
+  fix: Fix,
+) {
+  require fixes.has(fix) and is_base(fix.repair.base, derivations) and standing.lacks(fix.repair)
+
+  claim if missing(standing, fixes, Withdrawals.of(derivations)) returns listed {
+    if standing.has(fix.cause) or listed.has(fix.cause) {
+      listed.has(fix.repair) != defies_latest_word(fix, derivations)
+    }
+  }
+}
+
 // A keeper who applies the whole list, from the top, then has an empty one. The branch's history
 // grows from `history` to `later`, and `before` and `after` are as `Standing.after` claims.
 pub proof fn applying_the_list_empties_it(
@@ -221,7 +235,7 @@ pub proof fn applying_the_list_empties_it(
 
   // A change and its opposite are never both wanted, so the list made nothing newly lacking.
   prove every fix in fixes {
-    if after.lacks(fix.repair) and not withdrawals.has(fix.repair) {
+    if after.lacks(fix.repair) and not withdrawals.has(fix) {
       before.lacks(fix.repair) and not listed.has(fix.repair)
     }
   }
@@ -236,7 +250,7 @@ pub fn withdrawn(
 ) -> Set<Change> {
   claim every repair: Change {
     result.has(repair)
-      == (withdrawals.has(repair)
+      == ((any fix in fixes { fix.repair == repair and withdrawals.has(fix) })
         and standing.lacks(repair)
         and is_called_for(repair, standing, listed, fixes))
   }
@@ -244,7 +258,7 @@ pub fn withdrawn(
   is_listed = Set.of(listed)
   var found = Set<Change>()
   for fix in fixes {
-    if withdrawals.has(fix.repair)
+    if withdrawals.has(fix)
         and standing.lacks(fix.repair)
         and (standing.has(fix.cause) or is_listed.has(fix.cause)) {
       found.add(fix.repair)

@@ -8,10 +8,10 @@ import server/verbs { Verbs }
 import ./access
 import ./advice { Candidate, Report }
 import ./branches { Branch }
-import ./changes { Change, Derivation }
+import ./changes { Change, Derivation, Fix }
 import ./names { BranchName, PatchId }
 import ./patches
-import ./repairs { Fix }
+import ./repairs
 import ./standing { Standing, Step }
 import ./withdrawals { Withdrawals }
 

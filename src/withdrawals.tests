@@ -1,3 +1,9 @@
+import ./changes { Change }
+
+fn fix_by(repair: Change) -> Fix {
+  Fix { patch: "fix", target: "bug", repair, cause: Change { base: "bug", is_reversal: false } }
+}
+
 // Takes links such as "r undoes a, r1 copies r", and says which way `base` is withdrawn.
 fn withdrawn(base: Str, sentences: Str) -> Str {
   found = Withdrawals.of(sentences.split(',').map(sentence => {
@@ -6,8 +12,8 @@ fn withdrawn(base: Str, sentences: Str) -> Str {
   }))
 
   patch = Change { base, is_reversal: false }
-  expect found.has(patch) != found.has(patch.opposite())
-  if found.has(patch) { "patch" } else { "reversal" }
+  expect found.has(fix_by(patch)) != found.has(fix_by(patch.opposite()))
+  if found.has(fix_by(patch)) { "patch" } else { "reversal" }
 }
 
 test "each further reversal turns the latest word round" {
