@@ -2,6 +2,7 @@
 import json
 import keys { FakeKeys }
 import random
+import sql
 import tasks
 import server/access_test { Customer }
 import server/db { Schema }
@@ -11,7 +12,8 @@ import ./helpers {
   add_member, admin, admin_token, apply, column, link_path, post_branch, post_patch, record,
   refusal,
 }
-import ./model { Model }
+import ./drawn { patch_count }
+import ./model { Effect, Model, Write }
 
 with scenarios
 
@@ -486,48 +488,55 @@ test "a fix that puts a patch back doesn't let a later reversal withdraw it" {
 
 // ## The whole server
 
-const patch_count = 12
-
-fn random_model(edit rng: random.Rng) -> Model {
-  var records = Model { patches: [model.Patch { source: :original, fixes: [] }] }
-  for number in 1..patch_count {
-    source: model.Source = match rng.below(4) {
-      0 => :copies(rng.below(number))
-      1 => :undoes(rng.below(number))
-      else => :original
-    }
-
-    records.patches.push(model.Patch { source, fixes: [] })
-    for _ in 0..rng.below(3) {
-      target = rng.below(number)
-      is_own_fix = records.effect(target) == records.effect(number)
-      if not is_own_fix { records.patches[number].fixes.push(target) }
-    }
-  }
-
-  records
-}
-
-fn sentences_of(records: Model) -> List<Text> {
-  var sentences = List<Text>()
-  for number, patch in records.patches {
-    match patch.source {
-      :original => {}
-      :copies(source) => sentences.push("{number} copies {source}")
-      :undoes(source) => sentences.push("{number} undoes {source}")
-    }
-
-    for target in patch.fixes { sentences.push("{number} fixes {target}") }
-  }
-
-  sentences
-}
-
 // Records the numbered patches, and then their links.
-fn with_links(sentences: [Text], scene: fn(TestClient)) {
-  with_branches(List.filled_by(patch_count, number => "{number}").join(", "), ann => {
-    for sentence in sentences { expect ann.put(link_path(sentence), "").status() == 204 }
+fn with_records(records: Model, scene: fn(TestClient)) {
+  with_branches(records.patches().map(number => "{number}").join(", "), ann => {
+    for link in records.links { expect send(ann, :add(link)) == "204" }
     scene(ann)
+  })
+}
+
+// Returns the status, with any code of a conflict.
+fn send(client: TestClient, write: Write) -> Text {
+  reply = match write {
+    :add(link) => client.put(link_path(link.sentence()), "")
+    :retract(link) => client.delete(link_path(link.sentence()))
+    :add_patch(id, links) => {
+      var body = json.object().text("id", "{id}").text("subject", "About {id}")
+      for link in links {
+        if link.kind != :fixes { body = body.text(link.kind.name, "{link.target}") }
+      }
+
+      fixes = links.filter(link => link.kind == :fixes).map(link => "{link.target}")
+      client.post("/patches", body.put("fixes", fixes).finish())
+    }
+  }
+
+  if reply.status() == 409 { refusal(reply) } else { "{reply.status()}" }
+}
+
+fn texts_of(query: Sql) -> List<Text> {
+  test_db.rows(query).map(row => row[0] else panic("it's never null"))
+}
+
+// The database has just the model's links, and has the change of each patch right.
+fn expect_stored(records: Model) {
+  expect texts_of("select concat_ws(' ', patch, kind, target) from link").sorted()
+    == records.links.map(link => link.sentence()).sorted()
+  expect texts_of("select base || ' ' || (not is_reversal) from patch order by number")
+    == records.patches()
+      .map(patch => records.effect(patch))
+      .map(made => "{made.original} {made.puts_in}")
+}
+
+test "a write is refused just when it would spoil the records, and no stored change goes stale" {
+  set_time_limit(5m)
+  var rng = random.new(each(0..24)), records = copy drawn.first_records
+  with_records(drawn.first_records, ann => {
+    for write in drawn.careless_writes(edit rng) {
+      expect send(ann, write) == records.write(write)
+      expect_stored(records)
+    }
   })
 }
 
@@ -535,19 +544,20 @@ fn numbers_in(ids: Str) -> List<Int> {
   ids.words().map(id => id.to_int() else panic("ids are numbers"))
 }
 
-fn effects_of(ids: Str, records: Model) -> List<(Int, Bool)> {
-  numbers_in(ids).map(number => records.effect(number)).sorted()
+fn effects_of(ids: Str, records: Model) -> Set<Effect> {
+  effects = Set.of(numbers_in(ids).map(number => records.effect(number)))
+  expect effects.size == numbers_in(ids).size
+  effects
 }
 
 test "the server agrees with a plain model, in whatever order the links arrive" {
   set_time_limit(2m)
   var rng = random.new(each(0..24))
-  records = random_model(edit rng)
-  var sentences = sentences_of(records)
-  rng.shuffle(edit sentences)
+  var records = drawn.plain_records(edit rng)
+  rng.shuffle(edit records.links)
   history = List.filled_by(10, _ => rng.below(patch_count))
 
-  with_links(sentences, ann => {
+  with_records(records, ann => {
     for at, patch in history {
       expect apply(ann, "old", "{patch}").status() == 201
       expect effects_of(missing_from("old"), records) == records.missing(history[..at + 1])
@@ -556,36 +566,14 @@ test "the server agrees with a plain model, in whatever order the links arrive" 
   })
 }
 
-// Most of these patches undo a recent one, and most fix an earlier one.
-fn disputed_model(edit rng: random.Rng) -> Model {
-  var records = Model { patches: [model.Patch { source: :original, fixes: [] }] }
-  for number in 1..patch_count {
-    recent = number - 1 - rng.below(min(number, 3))
-    source: model.Source = match rng.below(6) {
-      0 => :copies(recent)
-      1 | 2 => :original
-      else => :undoes(recent)
-    }
-
-    records.patches.push(model.Patch { source, fixes: [] })
-    for target in [recent, rng.below(number)] {
-      is_own_fix = records.effect(target) == records.effect(number)
-      if rng.below(2) == 0 and not is_own_fix { records.patches[number].fixes.push(target) }
-    }
-  }
-
-  records
-}
-
 test "amid many reversals, the list follows the latest word, and applying it leaves nothing" {
   set_time_limit(2m)
   var rng = random.new(each(0..24))
-  records = disputed_model(edit rng)
-  var sentences = sentences_of(records)
-  rng.shuffle(edit sentences)
+  var records = drawn.disputed_records(edit rng)
+  rng.shuffle(edit records.links)
   picks = List.filled_by(6, _ => rng.below(patch_count))
 
-  with_links(sentences, ann => {
+  with_records(records, ann => {
     var history = List<Int>()
     for patch in picks {
       expect apply(ann, "old", "{patch}").status() == 201
