@@ -39,19 +39,34 @@ pub fn disputed_records(edit rng: Rng) -> Model {
   records
 }
 
+// The later half of these patches copy the earlier half, so a change may fix one that fixes it.
+pub fn circular_records(edit rng: Rng) -> Model {
+  var records = Model { patch_count }
+  half = patch_count / 2
+  for patch in 1..patch_count {
+    if patch >= half {
+      records.links.push(Link { patch, kind: :copies, target: patch - half })
+    }
+
+    add_fix(edit records, patch, rng.below(patch))
+  }
+
+  records
+}
+
 fn add_fix(edit records: Model, patch: Int, target: Int) {
   if records.effect(patch) == records.effect(target) { return }
   records.links.push(Link { patch, kind: :fixes, target })
 }
 
-// What `careless_writes` start from.
+// This leaves room for careless writes to add some patches.
 pub const first_records = Model { patch_count: 8 }
 
 // These link any patch to any other, and retract links, so many of them have to be refused. Each is
 // chosen by its outcome, from several that are drawn, so that the rare outcomes get their turn.
-pub fn careless_writes(edit rng: Rng) -> List<Write> {
-  var records = copy first_records, writes = List<Write>()
-  for _ in 0..50 {
+pub fn careless_writes(edit rng: Rng, start: Model, count: Int) -> List<Write> {
+  var records = copy start, writes = List<Write>()
+  for _ in 0..count {
     choices = Map.of(
       List.filled_by(20, _ => any_write(edit rng, records)),
       write => (outcome(write, records), write),
@@ -62,6 +77,15 @@ pub fn careless_writes(edit rng: Rng) -> List<Write> {
   }
 
   writes
+}
+
+// Careless writes leave few fixes, and a report needs more to have much in it.
+pub fn more_fixes(edit rng: Rng, count: Int) -> List<Write> {
+  List.filled_by(4, _ => Write.add(Link {
+    patch: rng.below(count),
+    kind: :fixes,
+    target: rng.below(count),
+  }))
 }
 
 fn any_write(edit rng: Rng, records: Model) -> Write {
@@ -95,7 +119,7 @@ test "careless writes meet every kind of refusal, and give patches several sourc
   var seen = List<Text>()
   for seed in 0..24 {
     var rng = random.new(seed), records = copy first_records
-    for write in careless_writes(edit rng) {
+    for write in careless_writes(edit rng, first_records, 50) {
       seen.push(outcome(write, records))
       _ = records.write(write)
     }

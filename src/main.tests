@@ -1,5 +1,5 @@
 // These tests run the real server beside an empty database, on a simulated network and clock.
-import json
+import json { Json }
 import keys { FakeKeys }
 import random
 import sql
@@ -13,7 +13,7 @@ import ./helpers {
   refusal,
 }
 import ./drawn { patch_count }
-import ./model { Effect, Model, Write }
+import ./model { Model, Write }
 
 with scenarios
 
@@ -490,7 +490,7 @@ test "a fix that puts a patch back doesn't let a later reversal withdraw it" {
 
 // Records the numbered patches, and then their links.
 fn with_records(records: Model, scene: fn(TestClient)) {
-  with_branches(records.patches().map(number => "{number}").join(", "), ann => {
+  with_branches(records.patches().map(model.id).join(", "), ann => {
     for link in records.links { expect send(ann, :add(link)) == "204" }
     scene(ann)
   })
@@ -533,61 +533,127 @@ test "a write is refused just when it would spoil the records, and no stored cha
   set_time_limit(5m)
   var rng = random.new(each(0..24)), records = copy drawn.first_records
   with_records(drawn.first_records, ann => {
-    for write in drawn.careless_writes(edit rng) {
+    for write in drawn.careless_writes(edit rng, records, 50) {
       expect send(ann, write) == records.write(write)
       expect_stored(records)
     }
   })
 }
 
-fn numbers_in(ids: Str) -> List<Int> {
-  ids.words().map(id => id.to_int() else panic("ids are numbers"))
+// What each branch has applied, in order of name.
+type Histories = Map<Text, List<Int>>
+
+const no_histories: Histories = Map.of_pairs([("new", []), ("old", [])])
+
+fn apply_to(edit histories: Histories, branch: Str, patches: [Int]) {
+  expect apply(admin(), branch, patches.map(model.id).join(" ")).status() == 201
+  histories[branch].extend(patches)
 }
 
-fn effects_of(ids: Str, records: Model) -> Set<Effect> {
-  effects = Set.of(numbers_in(ids).map(number => records.effect(number)))
-  expect effects.size == numbers_in(ids).size
-  effects
+// Compares each branch's own report, and its count.
+fn expect_branch_reports(records: Model, histories: Histories) {
+  for branch, history in histories {
+    expected = records.report(branch, history, records.fixes())
+    records.expect_report(json.decode<model.Report>(report(branch).body), expected)
+    expect missing_count(branch) == expected.missing.size
+  }
+}
+
+data Affected is Json { branches: List<model.Report> }
+
+fn expect_affected_branches(records: Model, histories: Histories) {
+  for patch in records.patches() {
+    chain = records.chain_of(patch)
+    expected = histories
+      .map((branch, history) => records.report(branch, history, chain))
+      .filter(flagged => not flagged.missing.is_empty())
+    found = json.decode<Affected>(admin().get("/patches/{patch}/affected").body).branches
+    expect found.map(flagged => flagged.branch) == expected.map(flagged => flagged.branch)
+    for at, flagged in found { records.expect_report(flagged, expected[at]) }
+  }
+}
+
+fn apply_whole_list(edit histories: Histories, branch: Str) {
+  listed = missing_from(branch).words().map(model.number)
+  if not listed.is_empty() { apply_to(edit histories, branch, listed) }
+  expect missing_from(branch) == ""
 }
 
 test "the server agrees with a plain model, in whatever order the links arrive" {
-  set_time_limit(2m)
+  set_time_limit(5m)
   var rng = random.new(each(0..24))
-  var records = drawn.plain_records(edit rng)
+  var records = drawn.plain_records(edit rng), histories = copy no_histories
   rng.shuffle(edit records.links)
-  history = List.filled_by(10, _ => rng.below(patch_count))
+  picks = List.filled_by(10, _ => rng.below(patch_count))
 
-  with_records(records, ann => {
-    for at, patch in history {
-      expect apply(ann, "old", "{patch}").status() == 201
-      expect effects_of(missing_from("old"), records) == records.missing(history[..at + 1])
-      expect numbers_in(withdrawn_from("old")) == records.withdrawn(history[..at + 1])
+  with_records(records, _ => {
+    apply_to(edit histories, "new", picks[..3])
+    for patch in picks {
+      apply_to(edit histories, "old", [patch])
+      expect_branch_reports(records, histories)
     }
+
+    expect_affected_branches(records, histories)
   })
 }
 
 test "amid many reversals, the list follows the latest word, and applying it leaves nothing" {
-  set_time_limit(2m)
+  set_time_limit(5m)
   var rng = random.new(each(0..24))
-  var records = drawn.disputed_records(edit rng)
+  var records = drawn.disputed_records(edit rng), histories = copy no_histories
   rng.shuffle(edit records.links)
   picks = List.filled_by(6, _ => rng.below(patch_count))
 
-  with_records(records, ann => {
-    var history = List<Int>()
+  with_records(records, _ => {
+    apply_to(edit histories, "new", picks)
     for patch in picks {
-      expect apply(ann, "old", "{patch}").status() == 201
-      history.push(patch)
-      listed = missing_from("old")
-      expect effects_of(listed, records) == records.missing(history)
-      expect numbers_in(withdrawn_from("old")) == records.withdrawn(history)
-      expect missing_count("old") == records.missing(history).size
-      if listed.is_empty() { continue }
-
-      expect apply(ann, "old", listed).status() == 201
-      history.append(numbers_in(listed))
-      expect missing_from("old") == ""
+      apply_to(edit histories, "old", [patch])
+      expect_branch_reports(records, histories)
+      apply_whole_list(edit histories, "old")
     }
+
+    expect_affected_branches(records, histories)
+  })
+}
+
+test "all three reports keep up with careless writes" {
+  set_time_limit(5m)
+  var rng = random.new(each(24..48))
+  var records = copy drawn.first_records, histories = copy no_histories
+  with_records(drawn.first_records, ann => {
+    for _ in 0..5 {
+      for write in drawn.careless_writes(edit rng, records, 10) {
+        expect send(ann, write) == records.write(write)
+      }
+
+      for fix in drawn.more_fixes(edit rng, records.patch_count) {
+        expect send(ann, fix) == records.write(fix)
+      }
+
+      for branch in ["new", "old", "old"] {
+        apply_to(edit histories, branch, [rng.below(records.patch_count)])
+      }
+
+      expect_branch_reports(records, histories)
+      expect_affected_branches(records, histories)
+    }
+
+    for branch in ["new", "old"] { apply_whole_list(edit histories, branch) }
+  })
+}
+
+test "lists keep what order they can, where copies make changes fix each other in circles" {
+  set_time_limit(5m)
+  var rng = random.new(each(0..24)), histories = copy no_histories
+  records = drawn.circular_records(edit rng)
+  with_records(records, _ => {
+    for branch in ["new", "old", "old", "new", "old"] {
+      apply_to(edit histories, branch, [rng.below(patch_count)])
+      expect_branch_reports(records, histories)
+    }
+
+    expect_affected_branches(records, histories)
+    apply_whole_list(edit histories, "old")
   })
 }
 

@@ -1,4 +1,5 @@
 // A slow, plain account of the spec, to compare the server with. It calls nothing of the server's.
+import json { Json }
 
 // ## The records
 
@@ -26,7 +27,7 @@ pub fn Model.effect(self, patch: Int) -> Effect {
 
 fn Model.effect_through(self, link: Link) -> Effect {
   source = @effect(link.target)
-  if link.kind == :undoes { Effect { ..source, puts_in: not source.puts_in } } else { source }
+  if link.kind == :undoes { source.undone() } else { source }
 }
 
 // Whether any number of steps lead from `start` to `goal`.
@@ -73,15 +74,34 @@ pub fn Model.write(edit self, write: Write) -> Text {
 
 // ## The reports
 
-// The effects that a branch has, after replaying its history.
-fn Model.replay(self, history: [Int]) -> List<Effect> {
-  var effects = List<Effect>()
-  for patch in history {
-    effects.retain(effect => effect.original != @effect(patch).original)
-    effects.push(@effect(patch))
-  }
+pub data Report is Json { branch: Text, missing: List<Repair>, withdrawn: List<Repair> }
 
-  effects
+pub data Repair {
+  patch: Text,
+  subject: Text,
+  copies: List<Text>,
+  undone_by: List<Text>,
+  undone_here_by: Text?,
+  reasons: List<Reason>,
+}
+
+pub data Reason { patch: Text, fixes: Text, in_effect_through: Text?, follows: Text? }
+
+pub fn number(id: Str) -> Int { id.to_int() else panic("ids are numbers") }
+pub fn id(patch: Int) -> Text { "{patch}" }
+
+fn Effect.undone(self) -> Effect { Effect { ..self, puts_in: not @puts_in } }
+
+// The applied patch that keeps `effect` on a branch, if one does.
+fn Model.kept_by(self, history: [Int], effect: Effect) -> Int? {
+  last = try history.last_where(patch => @effect(patch).original == effect.original)
+  if @effect(last) == effect { last } else { none }
+}
+
+fn Model.has(self, history: [Int], effect: Effect) -> Bool { @kept_by(history, effect) is not none }
+
+fn Model.lacks(self, history: [Int], effect: Effect) -> Bool {
+  @has(history, Effect { ..effect, puts_in: true }) != effect.puts_in
 }
 
 // The most `undoes` links on any way from a patch back to its original.
@@ -100,33 +120,113 @@ fn Model.is_withdrawn(self, patch: Int) -> Bool {
     and @effect(patch) != @effect(latest_word)
 }
 
-fn lacks(has: [Effect], effect: Effect) -> Bool {
-  has.has(Effect { ..effect, puts_in: true }) != effect.puts_in
+// The fixes of a patch, the fixes of those, and so on.
+pub fn Model.chain_of(self, patch: Int) -> List<Link> {
+  steps = @steps(@fixes())
+  @fixes().filter(fix => leads_to(@effect(fix.target), @effect(patch), steps))
 }
 
-// The effects of the repairs that a branch lacks.
-pub fn Model.missing(self, history: [Int]) -> Set<Effect> {
-  has = @replay(history)
-  wanted = @fixes().filter(fix => lacks(has, @effect(fix.patch)) and not @is_withdrawn(fix.patch))
-  var found = Set<Effect>()
-  for _ in wanted {
-    for fix in wanted {
-      cause = @effect(fix.target)
-      if has.has(cause) or found.has(cause) { found.add(@effect(fix.patch)) }
-    }
+// From each repair to what it fixes.
+fn Model.steps(self, fixes: [Link]) -> List<(Effect, Effect)> {
+  fixes.map(fix => (@effect(fix.patch), @effect(fix.target)))
+}
+
+// A branch's report on the bugs that `fixes` name. Both lists are in order of number.
+pub fn Model.report(self, branch: Str, history: [Int], fixes: [Link]) -> Report {
+  lacked = fixes.filter(fix => @lacks(history, @effect(fix.patch)))
+  var called_for = List<Link>(), missing = List<Effect>(), withdrawn = List<Effect>()
+  loop {
+    fix = lacked.first_where(next => {
+      cause = @effect(next.target)
+      not called_for.has(next) and (missing.has(cause) or @has(history, cause))
+    }) else break
+
+    called_for.push(fix)
+    edit list = if @is_withdrawn(fix.patch) { withdrawn } else { missing }
+    list.push_unique(@effect(fix.patch))
   }
 
-  found
+  called_for.sort_by(fix => (fix.patch, fix.target))
+  missing.sort_by(effect => @name(effect))
+  withdrawn.sort_by(effect => @name(effect))
+  Report {
+    branch,
+    missing: missing.map(effect => @repair(effect, history, called_for)),
+    withdrawn: withdrawn.map(effect => @repair(effect, history, called_for)),
+  }
 }
 
-// The withdrawn repairs that a branch would otherwise lack. Each is named by the first patch that
-// has its effect, and they're in order of number.
-pub fn Model.withdrawn(self, history: [Int]) -> List<Int> {
-  has = @replay(history)
-  causes = has + @missing(history).keys()
-  @patches().filter(number => {
-    alike = @patches().filter(other => @effect(other) == @effect(number))
-    is_needed = @fixes().any(fix => alike.has(fix.patch) and causes.has(@effect(fix.target)))
-    number == alike[0] and is_needed and lacks(has, @effect(number)) and @is_withdrawn(number)
-  })
+fn Model.makers(self, effect: Effect) -> List<Int> {
+  @patches().filter(patch => @effect(patch) == effect)
+}
+
+fn Model.does(self, patch: Int, kind: Kind) -> Bool {
+  @sources(patch).any(link => link.kind == kind)
+}
+
+// A repair goes by its original, and a reversal by the first one recorded that isn't a copy.
+fn Model.name(self, effect: Effect) -> Int {
+  if effect.puts_in { return effect.original }
+  @makers(effect).filter(patch => not @does(patch, :copies))[0]
+}
+
+fn Model.repair(self, effect: Effect, history: [Int], called_for: [Link]) -> Repair {
+  name = @name(effect)
+  by_cause =
+    called_for.filter(fix => @effect(fix.patch) == effect).group_by(fix => @effect(fix.target))
+  Repair {
+    patch: id(name),
+    subject: "About {name}",
+    copies: @makers(effect).filter(patch => patch != name).map(id),
+    undone_by: @makers(effect.undone()).filter(patch => @does(patch, :undoes)).map(id),
+    undone_here_by: if effect.puts_in { @kept_by(history, effect.undone()).map(id) } else { none },
+    reasons: by_cause.map((cause, fixes) => Reason {
+      patch: id(fixes[0].patch),
+      fixes: id(fixes[0].target),
+      in_effect_through: @kept_by(history, cause).map(id),
+      follows: if @has(history, cause) { none } else { id(@name(cause)) },
+    }),
+  }
+}
+
+// ## Comparing a report
+
+// The server's report has all that the model's has, and its list keeps the rules about order.
+pub fn Model.expect_report(self, found: Report, expected: Report) {
+  expect Report { ..copy found, missing: found.missing.sorted_by(repair => number(repair.patch)) }
+    == expected
+
+  listed = found.missing.map(repair => @effect(number(repair.patch)))
+  among_listed =
+    @steps(@fixes()).filter(((repair, cause)) => listed.has(repair) and listed.has(cause))
+  for (repair, cause) in among_listed {
+    is_in_circle = leads_to(cause, repair, among_listed)
+    expect is_in_circle or listed.first_where(first => first == cause or first == repair) == cause
+  }
+
+  wanted = @fixes().filter(fix => not @is_withdrawn(fix.patch))
+  for at, repair in found.missing {
+    expect repair.reasons.any(reason => {
+      reason.follows is none or found.missing[..at].any(above => reason.follows == above.patch)
+    })
+
+    // Otherwise the order of recording decides.
+    latest = @latest_turn(repair, wanted)
+    for above in listed[..at] { expect @earliest_turn(above, wanted) <= latest }
+  }
+}
+
+// A repair's turn comes by the first recorded patch that's a reason for it, or is a follow-up.
+fn Model.latest_turn(self, repair: Repair, wanted: [Link]) -> Int {
+  (steps, effect) = (@steps(wanted), @effect(number(repair.patch)))
+  follow_ups = wanted.filter(fix => leads_to(@effect(fix.target), effect, steps))
+  patches = repair.reasons.map(reason => number(reason.patch)) + follow_ups.map(fix => fix.patch)
+  patches.min() else panic("each repair has a reason")
+}
+
+// It may come sooner, if an earlier copy of it, or of a follow-up, fixes some other bug.
+fn Model.earliest_turn(self, repair: Effect, wanted: [Link]) -> Int {
+  steps = @steps(wanted)
+  fixes = wanted.filter(fix => leads_to(@effect(fix.patch), repair, steps))
+  fixes.map(fix => fix.patch).min() else panic("each repair fixes something")
 }
