@@ -36,6 +36,11 @@ pub data Reason is Json {
 
 pub data Report is Json { branch: Text, missing: List<Repair>, withdrawn: List<Repair> }
 
+// The patch that `repair` says to apply is recorded as making `change`.
+spec fn names(repair: Repair, change: Change, candidates: [Candidate]) -> Bool {
+  any patch in candidates { patch.id == repair.patch and patch.change == change }
+}
+
 // `candidates` include all of the patches that share a base with one of these repairs, oldest
 // record first.
 pub fn explain(
@@ -46,16 +51,64 @@ pub fn explain(
   fixes: [Fix],
   candidates: [Candidate],
 ) -> Report {
+  // The report names one patch for each missing repair, and keeps their order.
+  claim if every at, change in missing { not missing[..at].has(change) } {
+    result.missing.size == missing.size
+      and every at, change in missing { names(result.missing[at], change, candidates) }
+  }
+
+  // It also names one for each withdrawn repair.
+  claim result.withdrawn.size == withdrawn.size
+  claim every change in withdrawn {
+    any repair in result.withdrawn { names(repair, change, candidates) }
+  }
+
   makers = candidates.group_by(candidate => candidate.change)
+  prove every change, found in makers {
+    every patch in found { candidates.has(patch) and patch.change == change }
+  }
+
   listed = Map.of(missing, change => (change, original(change, makers)))
   taken_back = withdrawn.map(change => original(change, makers)).sorted_by(patch => patch.number)
   by_repair = fixes.group_by(fix => fix.repair)
+  prove if every at, change in missing { not missing[..at].has(change) } {
+    listed.size == missing.size
+  }
+
+  prove every change, patch in listed { candidates.has(patch) and patch.change == change }
+  prove if listed.size == missing.size {
+    every at, entry in listed.entry_list() {
+      candidates.has(entry.value) and entry.value.change == missing[at]
+    }
+  }
+
+  prove every change in withdrawn {
+    any patch in taken_back { candidates.has(patch) and patch.change == change }
+  }
 
   Report {
     branch,
     missing: listed.map((_, chosen) => describe(chosen, standing, by_repair, makers, listed)),
     withdrawn: taken_back.map(chosen => describe(chosen, standing, by_repair, makers, listed)),
   }
+}
+
+// The reason quotes `fix`, and names the applied or listed patch that brings its bug to the branch.
+spec fn is_true_of(
+  given: Reason,
+  fix: Fix,
+  standing: Standing,
+  listed: Map<Change, Candidate>,
+) -> Bool {
+  given.patch == fix.patch
+    and given.fixes == fix.target
+    and if standing.made_by(fix.cause) is some(applied) {
+      given.in_effect_through == applied and given.follows is none
+    } else {
+      listed.get(fix.cause) is some(earlier)
+        and given.follows == earlier.id
+        and given.in_effect_through is none
+    }
 }
 
 fn describe(
@@ -65,6 +118,20 @@ fn describe(
   makers: Map<Change, List<Candidate>>,
   listed: Map<Change, Candidate>,
 ) -> Repair {
+  claim result.patch == chosen.id
+
+  // Each reason is one of the repair's own fixes, and each whose bug reaches the branch is given.
+  spec recorded = by_repair.get(chosen.change) else []
+  claim every given in result.reasons {
+    any fix in recorded { is_true_of(given, fix, standing, listed) }
+  }
+
+  claim every fix in recorded {
+    if standing.has(fix.cause) or listed.has(fix.cause) {
+      any given in result.reasons { is_true_of(given, fix, standing, listed) }
+    }
+  }
+
   change = chosen.change
   own_fixes = by_repair.get(change) else panic("each repair fixes something")
   Repair {
@@ -79,6 +146,8 @@ fn describe(
 
 // For a reversal, that's the first one recorded which isn't a copy. Otherwise it's the base.
 fn original(change: Change, makers: Map<Change, List<Candidate>>) -> Candidate {
+  claim makers.get(change) is some(patches) and patches.has(result)
+
   found = makers.get(change) else panic("some patch makes each repair")
   found.first_where(patch => not patch.copies and patch.undoes == change.is_reversal)
     else panic("copies lead back to an original")
@@ -95,6 +164,9 @@ fn ids_where(
 
 // It's none if the bug doesn't reach this branch, since a repair may fix others too.
 fn reason(fix: Fix, standing: Standing, listed: Map<Change, Candidate>) -> Reason? {
+  claim (result is not none) == (standing.has(fix.cause) or listed.has(fix.cause))
+  claim if result is some(given) { is_true_of(given, fix, standing, listed) }
+
   record = "{fix.patch} fixes {fix.target}"
   if standing.made_by(fix.cause) is some(applied) {
     text = "{record}, which this branch has{alias(applied, fix.target)}."

@@ -19,6 +19,13 @@ pub type Standing { last_steps: Map<Text, Step> }
 pub fn Standing.after(history: [Step]) -> Standing {
   claim every change: Change { result.has(change) == is_in_effect(history, change) }
 
+  // A change is only ever put down to a patch that the branch applied, and that makes it.
+  claim every change: Change {
+    if result.made_by(change) is some(patch) {
+      any step in history { step.patch == patch and step.change == change }
+    }
+  }
+
   var last_steps = Map<Text, Step>()
   for step in history { last_steps[step.change.base] = step }
 
