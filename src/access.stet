@@ -68,7 +68,10 @@ pub Patches is row_ids.Table {
   fn column() -> row_ids.Column { Patches.whole().ids_in("id") }
 }
 
-pub fn patches() -> sql.Writable<Patches, sql.Everyone> { Patches.rows() }
+pub fn patches() -> sql.Rows<Patches> { Patches.rows().read_only() }
+
+// Every report trusts the change that's stored with a patch, so package.stet limits who calls this.
+pub fn writable_patches() -> sql.Writable<Patches, sql.Everyone> { Patches.rows() }
 
 pub type Links {}
 

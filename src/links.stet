@@ -108,7 +108,7 @@ fn store_changes(edit tx: Tx, link: Link) -> List<Text> {
   for stored in group {
     change = resolved.get(stored.id) else panic("each patch is a base, or is derived from one")
     if change != stored.change {
-      tx.save(patches, stored, StoredChange { id: stored.id, change })
+      tx.save(access.writable_patches(), stored, StoredChange { id: stored.id, change })
       moved.push(stored.id)
     }
   }

@@ -43,7 +43,7 @@ data Added is Json, Row { id: Id<Patches> }
 
 fn add_patch(user: MaybeStaff<Text>, edit tx: Tx, new: NewPatch) -> Created<Added> {
   added = tx.execute_one<Added>("""
-    insert into {access.patches()} (id, subject, base, is_reversal, recorded_by)
+    insert into {access.writable_patches()} (id, subject, base, is_reversal, recorded_by)
     values ({new.id}, {new.subject}, {new.id}, false, {access.account_id(user.caller)})
     on conflict (id) do nothing returning id
     """)
