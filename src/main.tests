@@ -486,6 +486,37 @@ test "a fix that puts a patch back doesn't let a later reversal withdraw it" {
   })
 }
 
+// ## Corrected records
+
+test "every report follows a history as it was corrected, and not as it was sent" {
+  with_branches("a, b fixes a, r undoes a", ann => {
+    reversal = apply(ann, "old", "r").int_at("entries.0")
+    expect apply(ann, "old", "a", before: reversal).status() == 201
+    expect missing_from("old") == "" and missing_count("old") == 0 and affected_by("a") == ""
+    expect ann.delete("/branches/old/applied/{reversal}").status() == 204
+    expect missing_from("old") == "b" and missing_count("old") == 1 and affected_by("a") == "old"
+  })
+}
+
+// Earlier builds accepted "b undoes a" here, though s then puts a back, and also fixes it.
+const own_fix: Sql = """
+  insert into patch (id, subject, base, is_reversal, recorded_by)
+    values ('a', 'A', 'a', false, 1), ('b', 'B', 'a', true, 1), ('s', 'S', 'a', false, 1);
+  insert into link values ('s', 'undoes', 'b', 1), ('s', 'fixes', 'a', 1), ('b', 'undoes', 'a', 1)
+  """
+
+test "a change that was stored as its own fix takes no new link until that's retracted" {
+  test_db.run(main, database.Migrations.steps, inserts: [own_fix], () => {
+    record(admin(), "a1, f fixes a")
+    expect post_branch(admin(), "old").status() == 201
+      and apply(admin(), "old", "a").status() == 201
+    expect missing_from("old") == "f"
+    expect refusal(admin().put(link_path("a1 copies a"), "")) == "409 fixes_itself"
+    expect admin().delete(link_path("b undoes a")).status() == 204
+    record(admin(), "a1 copies a")
+  })
+}
+
 // ## The whole server
 
 // Records the numbered patches, and then their links.
