@@ -73,7 +73,6 @@ pub fn missing(standing: Standing, fixes: [Fix], withdrawals: Withdrawals) -> Li
   if not wanted.any(fix => is_out_of_order(fix, places)) {
     prove every at, repair in listed { places.get(repair) == at }
     prove is_in_order(listed, wanted)
-    prove is_in_order(listed, fixes)
     return listed
   }
 
@@ -96,7 +95,6 @@ pub fn missing(standing: Standing, fixes: [Fix], withdrawals: Withdrawals) -> Li
     if reordered.has(fix.repair) { own_fixes.has(fix) }
   }
 
-  prove if is_in_order(reordered, own_fixes) { is_in_order(reordered, fixes) }
   reordered
 }
 

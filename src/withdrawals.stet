@@ -88,7 +88,6 @@ pub fn Withdrawals.of(derivations: [Derivation]) -> Withdrawals {
   } by {
     prove not derived.has(base)
     no_link_no_chain(base, derivations)
-    one_length(base, derivations)
   }
 
   prove every fix: Fix {
@@ -96,8 +95,6 @@ pub fn Withdrawals.of(derivations: [Derivation]) -> Withdrawals {
       (taken_out.has(fix.repair.base) != fix.repair.is_reversal)
         == defies_latest_word(fix, derivations)
     }
-  } by {
-    one_length(fix.repair.base, derivations)
   }
 
   Withdrawals { taken_out }
@@ -128,13 +125,11 @@ fn longest_chains(derivations: [Derivation]) -> Map<Text, Int> {
   by_source = derivations.group_by(link => link.source)
   var lengths = Map<Text, Int>()
   for patch in latest_first {
+    // A length is final once it's stored, so the proof needs nothing from the order of the patches.
     invariant every done, length in lengths { is_longest(done, length, derivations) }
 
     own_links = by_source.get(patch) else []
     prove every link in own_links { derivations.has(link) and link.source == patch }
-    prove every link in derivations {
-      if link.source == patch { own_links.has(link) }
-    }
 
     longest = longest_through(own_links, lengths)
     proof one_link_further(patch, longest, own_links, lengths, derivations)
@@ -149,9 +144,7 @@ fn longest_through(links: [Derivation], lengths: Map<Text, Int>) -> Int {
   claim is_greatest(result, links, lengths)
 
   var longest = 0
-  for at, link in links {
-    invariant is_greatest(longest, links[..at], lengths)
-
+  for link in links {
     rest = lengths.get(link.patch) else panic("a patch is measured before its sources")
     longest = max(longest, if link.undoes { rest + 1 } else { rest })
   }

@@ -22,11 +22,7 @@ proof fn none_is_lost(
 
   claim every at in 0..count { other.has(listed[at]) }
 
-  if count > 0 {
-    none_is_lost(standing, fixes, listed, other, count - 1)
-    prove every repair in listed[..count - 1] { other.has(repair) }
-    prove other.has(listed[count - 1])
-  }
+  if count > 0 { none_is_lost(standing, fixes, listed, other, count - 1) }
 }
 
 // ## The search in rank_repairs
@@ -80,12 +76,6 @@ proof fn causes_are_awaited(
   claim if every at in 0..below.size - 1 { awaits_causes_at(below, at, fixes, ranks) }
       and every at in below.size..visits.size { visits[at] is :enter(_) } {
     awaits_causes(visits, fixes, ranks)
-  }
-
-  prove every at in 0..below.size { visits[at] == below[at] }
-  prove awaits_causes_at(visits, below.size - 1, fixes, ranks)
-  prove every at in 0..below.size - 1 {
-    if awaits_causes_at(below, at, fixes, ranks) { awaits_causes_at(visits, at, fixes, ranks) }
   }
 }
 

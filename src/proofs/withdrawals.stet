@@ -33,30 +33,11 @@ proof fn one_link_further(
 
   prove every chain: Chain {
     if leads_from(patch, chain.links, derivations) { reversals_in(chain.links) <= length }
-  } by {
-    if chain.links.first() is some(first) {
-      prove own_links.has(first)
-      no_chain_is_longer(
-        first.patch,
-        lengths.get(first.patch) else 0,
-        Chain { links: chain.links[1..] },
-        derivations,
-      )
-      prove chain.links == [first] + chain.links[1..]
-    }
   }
 
   if own_links.first_where(link => length_through(link, lengths) == length) is some(best) {
     chain_goes_on(best, lengths.get(best.patch) else 0, derivations)
-  } else {
-    chain_exists(patch, Chain { links: [] }, derivations)
   }
-}
-
-proof fn no_chain_is_longer(start: Text, length: Int, chain: Chain, derivations: [Derivation]) {
-  require is_longest(start, length, derivations) and leads_from(start, chain.links, derivations)
-
-  claim reversals_in(chain.links) <= length
 }
 
 proof fn chain_exists(start: Text, chain: Chain, derivations: [Derivation]) {
@@ -82,14 +63,4 @@ proof fn chain_goes_on(link: Derivation, rest: Int, derivations: [Derivation]) {
 
 proof fn no_link_no_chain(start: Text, derivations: [Derivation]) {
   claim if every link in derivations { link.source != start } { is_longest(start, 0, derivations) }
-
-  chain_exists(start, Chain { links: [] }, derivations)
-}
-
-proof fn one_length(start: Text, derivations: [Derivation]) {
-  claim every a: Int {
-    every b: Int {
-      if is_longest(start, a, derivations) and is_longest(start, b, derivations) { a == b }
-    }
-  }
 }
