@@ -93,3 +93,9 @@ with running() as server:
     with timed("list a page of branches, with 10,000 repairs withdrawn"):
         counts = [branch["missing_count"] for branch in call("GET", "/branches")["items"]]
         assert counts == [80000, 80000, 10100, 1000] + [80000] * 6
+
+    # A copy of one repair fixes its own follow-up, so most lists are put in order a second time.
+    circle = {"copies": original(40001), "fixes": [original(70001)]}
+    call("POST", "/patches", {"id": "circle", "subject": "A circle", **circle}, 201)
+    with timed("list a page of branches, with a circle of fixes"):
+        assert [branch["missing_count"] for branch in call("GET", "/branches")["items"]] == counts
