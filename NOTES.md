@@ -4,6 +4,9 @@
 - **Does a patch that undoes a reversal count as a reversal that's "recorded as fixing anything"?**
   Here it doesn't, since it puts the original in. Say that r undoes b, rr undoes r and fixes r, and
   rrr undoes rr. Until r or rrr is recorded as a fix, b is still listed, with both as its warning.
+- **Should a fix for a bug that my branch doesn't have move its repair up my list?** Here it may, if
+  the report comes across that fix, as when the branch once had the bug and undid it. So two reports
+  may order unrelated repairs differently. Rule 5 holds in both.
 
 ## Rules that must always hold
 1. My branch is flagged only for a bug whose cause is in effect on it. Any other repair on my list
@@ -26,6 +29,9 @@
 - One patch can't copy or undo several different changes, as a squashed backport does, and the second
   link is refused. Record one patch for each part, such as `abc123.1`.
 - A link is refused if it would make a change its own fix, as when a copy of a patch also fixes it.
+  That includes the changes of the copies and reversals that the link carries along. Earlier builds
+  missed those. A change that they left fixing itself gets `fixes_itself` for any new link from one
+  of its patches, or from a new copy, until a link that caused it is retracted.
 - A link belongs to whoever first recorded it. Retracting it is refused if that would leave some
   patch with two sources that disagree, so retract that patch's second link first.
 - A patch is never deleted, and its subject doesn't change.
