@@ -4,13 +4,11 @@
 It needs what a script in test/ is given: PROGRAM, PORT and an empty DATABASE_URL.
 """
 import hashlib
-import os
 import pathlib
-import subprocess
 import sys
 
 sys.path.append(str(pathlib.Path(__file__).parent.parent / "test"))
-from service import call, running, timed
+from service import call, running, sql, timed
 
 # Of 700,000 originals, those from 30,001 to 150,000 each fix the one 30,000 before. Ten branches
 # have each applied their own copies of the first 30,000, so each lacks 120,000 repairs. The
@@ -48,11 +46,6 @@ analyze patch, link;
 """
 
 
-def load(statements):
-    psql = ["psql", "-q", "-v", "ON_ERROR_STOP=1", os.environ["DATABASE_URL"]]
-    subprocess.run(psql, input=statements, text=True, check=True)
-
-
 def original(number):
     return hashlib.md5(str(number).encode()).hexdigest()
 
@@ -63,7 +56,7 @@ def missing(branch):
 
 with running() as server:
     with timed("load a million patches"):
-        load(RECORDS)
+        sql(RECORDS)
     with timed("record a patch"):
         call("POST", "/patches", {"id": "new", "subject": "New", "copies": original(1)}, 201)
     with timed("insert an entry at the start of 30,000"):
@@ -81,7 +74,7 @@ with running() as server:
         counts = [branch["missing_count"] for branch in call("GET", "/branches")["items"]]
         assert counts == [120000, 120000, 100, 1000] + [120000] * 6
 
-    load(REVERTS)
+    sql(REVERTS)
     with timed("find the branches that one reverted repair's cause affects"):
         affected = call("GET", f"/patches/{original(1)}/affected")["branches"]
         assert [branch["branch"] for branch in affected] == ["b11"]

@@ -21,6 +21,12 @@ def call(method, path, body=None, expect=200):
     return json.loads(text) if text.startswith(b"{") else None
 
 
+def sql(statements):
+    psql = ["psql", "-qAt", "-v", "ON_ERROR_STOP=1", os.environ["DATABASE_URL"]]
+    done = subprocess.run(psql, input=statements, stdout=subprocess.PIPE, text=True, check=True)
+    return done.stdout
+
+
 @contextlib.contextmanager
 def running():
     server = subprocess.Popen([os.environ["PROGRAM"]], env={**os.environ, "ADMIN_TOKEN": TOKEN})

@@ -1,0 +1,52 @@
+#!/usr/bin/env python3
+"""Holds reports up, as a busy server does, and sees that they and other requests still succeed."""
+import contextlib
+import os
+import signal
+import subprocess
+import time
+from concurrent.futures import ThreadPoolExecutor
+
+from service import call, running, sql, timed
+
+REPORTS = ["/branches/old/missing", "/branches", "/patches/a/affected"]
+
+
+@contextlib.contextmanager
+def histories_locked():
+    """Every report reads a history, so each waits here with its snapshot open."""
+    command = ["psql", "-qAt", os.environ["DATABASE_URL"]]
+    with subprocess.Popen(command, stdin=subprocess.PIPE, stdout=subprocess.PIPE, text=True) as psql:
+        print("begin; lock table applied; select 'locked';", file=psql.stdin, flush=True)
+        assert psql.stdout.readline() == "locked\n"
+        yield
+
+
+def wait_until_held(count):
+    waiting = "select count(*) from pg_locks where relation = 'applied'::regclass and not granted"
+    deadline = time.monotonic() + 60
+    while int(sql(waiting)) < count:
+        assert time.monotonic() < deadline, "the reports didn't start"
+        time.sleep(0.1)
+
+
+def get(path):
+    return call("GET", path)
+
+
+with running() as server, ThreadPoolExecutor(60) as pool:
+    call("POST", "/patches", {"id": "a", "subject": "A"}, 201)
+    call("POST", "/patches", {"id": "b", "subject": "B", "fixes": ["a"]}, 201)
+    call("POST", "/branches", {"name": "old"}, 201)
+    call("POST", "/branches/old/applied", {"patches": ["a"]}, 201)
+    expected = [get(path) for path in REPORTS]
+
+    # A transaction is usually ended once it has been idle for three seconds.
+    with timed("finish each report, after four seconds between two of its reads"):
+        with histories_locked():
+            replies = pool.map(get, REPORTS)
+            wait_until_held(len(REPORTS))
+            server.send_signal(signal.SIGSTOP)
+        time.sleep(4)
+        server.send_signal(signal.SIGCONT)
+        assert list(replies) == expected
