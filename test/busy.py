@@ -50,3 +50,15 @@ with running() as server, ThreadPoolExecutor(60) as pool:
         time.sleep(4)
         server.send_signal(signal.SIGCONT)
         assert list(replies) == expected
+
+    # The server has 16 connections, which any one kind of these reports would fill.
+    with timed("record a patch, and read it back, beside 60 slow reports"):
+        with histories_locked():
+            replies = pool.map(get, REPORTS * 20)
+            wait_until_held(1)
+            time.sleep(1)  # for the rest to take what connections they can
+            call("POST", "/patches", {"id": "c", "subject": "C"}, 201)
+            call("PUT", "/patches/c/undoes/a", expect=204)
+            assert get("/patches/c")["undoes"] == ["a"]
+            assert get("/branches/old")["name"] == "old"
+        assert list(replies) == expected * 20
