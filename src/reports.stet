@@ -19,66 +19,78 @@ import ./withdrawals { Withdrawals }
 // goes in `request.compute`, so that other requests get their turns meanwhile.
 pub fn add_routes(edit router: http.Router<Text>) {
   router.with(http.Options { cpu: 20s, memory: 1 << 30, time_limit: 2m }, group => {
-    group.query("GET /branches/:name/missing", show_missing)
-    group.query("GET /branches", list_branches)
-    group.query("GET /patches/:id/affected", show_affected)
+    group.read("GET /branches/:name/missing", show_missing)
+    group.read("GET /branches", list_branches)
+    group.read("GET /patches/:id/affected", show_affected)
   })
 }
 
-fn show_missing(_: SignedIn<Text>, edit tx: Tx, request: Request, name: BranchName) -> Report {
-  steps = load_steps(edit tx, branches.find(edit tx, name).id.value)
-  fixes = load_fixes(edit tx, steps.map(step => step.change))
-  withdrawals = load_withdrawals(edit tx, request, fixes)
-  standing = request.compute(() => Standing.after(steps))
-  missing = request.compute(() => repairs.missing(standing, fixes, withdrawals))
-  withdrawn = request.compute(() => repairs.withdrawn(standing, fixes, withdrawals, missing))
-  candidates = load_candidates(edit tx, missing + withdrawn.keys())
-  request.compute(() => advice.explain(name, missing, withdrawn, standing, fixes, candidates))
+// Unlike a `query` route's, this snapshot may sit idle while a report computes. All such snapshots
+// together get a quarter of the connections, so they can't hold up other requests.
+fn in_snapshot<R, E>(report: fn(edit Tx) -> R fails E) -> R {
+  var no_output = ()
+  db.long_snapshot(edit no_output, (tx, _) => report(edit tx))
+}
+
+fn show_missing(_: SignedIn<Text>, request: Request, name: BranchName) -> Report {
+  in_snapshot(tx => {
+    steps = load_steps(edit tx, branches.find(edit tx, name).id.value)
+    fixes = load_fixes(edit tx, steps.map(step => step.change))
+    withdrawals = load_withdrawals(edit tx, request, fixes)
+    standing = request.compute(() => Standing.after(steps))
+    missing = request.compute(() => repairs.missing(standing, fixes, withdrawals))
+    withdrawn = request.compute(() => repairs.withdrawn(standing, fixes, withdrawals, missing))
+    candidates = load_candidates(edit tx, missing + withdrawn.keys())
+    request.compute(() => advice.explain(name, missing, withdrawn, standing, fixes, candidates))
+  })
 }
 
 data Summary is Json { name: Text, keeper: Int, missing_count: Int }
 
 // A page is short, since it needs the whole history of each branch on it.
-fn list_branches(
-  _: SignedIn<Text>,
-  edit tx: Tx,
-  request: Request,
-  paging: owned.Wanted<10>,
-) -> Page<Summary> {
-  page = tx.page<Branch>(access.branches(), "name", paging.page())
-  var standings = List<Standing>(), causes = Set<Change>()
-  for branch in page.items {
-    steps = load_steps(edit tx, branch.id.value)
-    standings.push(Standing.after(steps))
-    for step in steps { causes.add(step.change) }
-  }
+fn list_branches(_: SignedIn<Text>, request: Request, paging: owned.Wanted<10>) -> Page<Summary> {
+  in_snapshot(tx => {
+    page = tx.page<Branch>(access.branches(), "name", paging.page())
+    var standings = List<Standing>(), causes = Set<Change>()
+    for branch in page.items {
+      steps = load_steps(edit tx, branch.id.value)
+      standings.push(Standing.after(steps))
+      for step in steps { causes.add(step.change) }
+    }
 
-  // Branches adopt mostly the same changes, so one search serves them all.
-  fixes = load_fixes(edit tx, causes.keys())
-  withdrawals = load_withdrawals(edit tx, request, fixes)
-  counts = request.compute(() => {
-    standings.map(standing => repairs.missing(standing, fixes, withdrawals).size)
+    // Branches adopt mostly the same changes, so one search serves them all.
+    fixes = load_fixes(edit tx, causes.keys())
+    withdrawals = load_withdrawals(edit tx, request, fixes)
+    counts = request.compute(() => {
+      standings.map(standing => repairs.missing(standing, fixes, withdrawals).size)
+    })
+
+    items = List.filled_by(counts.size, at => {
+      Summary {
+        name: page.items[at].name,
+        keeper: page.items[at].keeper,
+        missing_count: counts[at],
+      }
+    })
+
+    Page { items, next: page.next }
   })
-
-  items = List.filled_by(counts.size, at => {
-    Summary { name: page.items[at].name, keeper: page.items[at].keeper, missing_count: counts[at] }
-  })
-
-  Page { items, next: page.next }
 }
 
 data Affected is Json { branches: List<Report> }
 
 // Reports on every branch, as if the only bugs were those of this patch and of its chain of
 // repairs.
-fn show_affected(_: SignedIn<Text>, edit tx: Tx, request: Request, id: PatchId) -> Affected {
-  fixes = load_fixes(edit tx, [patches.find(edit tx, id).change])
-  withdrawals = load_withdrawals(edit tx, request, fixes)
-  candidates = load_candidates(edit tx, fixes.map(fix => fix.repair))
-  steps = load_steps_near(edit tx, fixes)
-  Affected {
-    branches: request.compute(() => report_on_flagged(steps, fixes, withdrawals, candidates)),
-  }
+fn show_affected(_: SignedIn<Text>, request: Request, id: PatchId) -> Affected {
+  in_snapshot(tx => {
+    fixes = load_fixes(edit tx, [patches.find(edit tx, id).change])
+    withdrawals = load_withdrawals(edit tx, request, fixes)
+    candidates = load_candidates(edit tx, fixes.map(fix => fix.repair))
+    steps = load_steps_near(edit tx, fixes)
+    Affected {
+      branches: request.compute(() => report_on_flagged(steps, fixes, withdrawals, candidates)),
+    }
+  })
 }
 
 fn report_on_flagged(
