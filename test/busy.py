@@ -62,3 +62,14 @@ with running() as server, ThreadPoolExecutor(60) as pool:
             assert get("/patches/c")["undoes"] == ["a"]
             assert get("/branches/old")["name"] == "old"
         assert list(replies) == expected * 20
+
+    call("POST", "/accounts", {"name": "ann", "role": "member"}, 201)
+    ann = call("POST", "/accounts/2/token", expect=201)["token"]
+    with timed("answer one account, beside 60 of another's slow reports"):
+        with histories_locked():
+            replies = pool.map(get, REPORTS * 20)
+            wait_until_held(1)
+            time.sleep(1)
+            # This report needs a turn as any does, but ends before it would read a history.
+            call("GET", "/branches/typo/missing", expect=404, token=ann)
+        assert list(replies) == expected * 20

@@ -10,10 +10,10 @@ import time
 TOKEN = secrets.token_hex(16)
 
 
-def call(method, path, body=None, expect=200):
+def call(method, path, body=None, expect=200, token=TOKEN):
     connection = http.client.HTTPConnection("127.0.0.1", int(os.environ["PORT"]), timeout=60)
     with contextlib.closing(connection):
-        headers = {"Authorization": f"Bearer {TOKEN}", "Content-Type": "application/json"}
+        headers = {"Authorization": f"Bearer {token}", "Content-Type": "application/json"}
         connection.request(method, path, None if body is None else json.dumps(body), headers)
         reply = connection.getresponse()
         text = reply.read()
