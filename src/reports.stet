@@ -1,9 +1,11 @@
 // Tells maintainers what their branches lack. Each reply is worked out afresh from one snapshot.
+import error
 import json { Json }
 import sql { Row }
 import server/db { Page, Tx }
 import server/http { Request, SignedIn }
 import server/owned
+import server/slots
 import server/verbs { Verbs }
 import ./access
 import ./advice { Candidate, Report }
@@ -15,10 +17,15 @@ import ./repairs
 import ./standing { Standing, Step }
 import ./withdrawals { Withdrawals }
 
+const time_limit = 2m
+
+// The usual 16 connections allow four reports at once, so this leaves one for other accounts.
+const reports_per_account = 3
+
 // A report covers a branch's whole history, so it may need far more than a usual request. Its work
 // goes in `request.compute`, so that other requests get their turns meanwhile.
 pub fn add_routes(edit router: http.Router<Text>) {
-  router.with(http.Options { cpu: 20s, memory: 1 << 30, time_limit: 2m }, group => {
+  router.with(http.Options { cpu: 20s, memory: 1 << 30, time_limit }, group => {
     group.read("GET /branches/:name/missing", show_missing)
     group.read("GET /branches", list_branches)
     group.read("GET /patches/:id/affected", show_affected)
@@ -27,13 +34,15 @@ pub fn add_routes(edit router: http.Router<Text>) {
 
 // Unlike a `query` route's, this snapshot may sit idle while a report computes. All such snapshots
 // together get a quarter of the connections, so they can't hold up other requests.
-fn in_snapshot<R, E>(report: fn(edit Tx) -> R fails E) -> R {
-  var no_output = ()
-  db.long_snapshot(edit no_output, (tx, _) => report(edit tx))
+fn in_snapshot<R, E>(user: SignedIn<Text>, report: fn(edit Tx) -> R fails E) -> R {
+  slots.run_when_free("reports for {user.id}", () => reports_per_account, time_limit, () => {
+    var no_output = ()
+    db.long_snapshot(edit no_output, (tx, _) => report(edit tx))
+  }) else fail error.new(429, "Your other reports are still running.", code: "busy")
 }
 
-fn show_missing(_: SignedIn<Text>, request: Request, name: BranchName) -> Report {
-  in_snapshot(tx => {
+fn show_missing(user: SignedIn<Text>, request: Request, name: BranchName) -> Report {
+  in_snapshot(user, tx => {
     steps = load_steps(edit tx, branches.find(edit tx, name).id.value)
     fixes = load_fixes(edit tx, steps.map(step => step.change))
     withdrawals = load_withdrawals(edit tx, request, fixes)
@@ -48,8 +57,12 @@ fn show_missing(_: SignedIn<Text>, request: Request, name: BranchName) -> Report
 data Summary is Json { name: Text, keeper: Int, missing_count: Int }
 
 // A page is short, since it needs the whole history of each branch on it.
-fn list_branches(_: SignedIn<Text>, request: Request, paging: owned.Wanted<10>) -> Page<Summary> {
-  in_snapshot(tx => {
+fn list_branches(
+  user: SignedIn<Text>,
+  request: Request,
+  paging: owned.Wanted<10>,
+) -> Page<Summary> {
+  in_snapshot(user, tx => {
     page = tx.page<Branch>(access.branches(), "name", paging.page())
     var standings = List<Standing>(), causes = Set<Change>()
     for branch in page.items {
@@ -81,8 +94,8 @@ data Affected is Json { branches: List<Report> }
 
 // Reports on every branch, as if the only bugs were those of this patch and of its chain of
 // repairs.
-fn show_affected(_: SignedIn<Text>, request: Request, id: PatchId) -> Affected {
-  in_snapshot(tx => {
+fn show_affected(user: SignedIn<Text>, request: Request, id: PatchId) -> Affected {
+  in_snapshot(user, tx => {
     fixes = load_fixes(edit tx, [patches.find(edit tx, id).change])
     withdrawals = load_withdrawals(edit tx, request, fixes)
     candidates = load_candidates(edit tx, fixes.map(fix => fix.repair))
