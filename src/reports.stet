@@ -43,8 +43,9 @@ fn in_snapshot<R, E>(user: SignedIn<Text>, report: fn(edit Tx) -> R fails E) -> 
 
 fn show_missing(user: SignedIn<Text>, request: Request, name: BranchName) -> Report {
   in_snapshot(user, tx => {
-    steps = load_steps(edit tx, branches.find(edit tx, name).id.value)
-    fixes = load_fixes(edit tx, steps.map(step => step.change))
+    branch = branches.find(edit tx, name).id.value
+    steps = load_steps(edit tx, branch)
+    fixes = load_fixes(edit tx, load_causes(edit tx, [branch]))
     withdrawals = load_withdrawals(edit tx, request, fixes)
     standing = request.compute(() => Standing.after(steps))
     missing = request.compute(() => repairs.missing(standing, fixes, withdrawals))
@@ -56,7 +57,7 @@ fn show_missing(user: SignedIn<Text>, request: Request, name: BranchName) -> Rep
 
 data Summary is Json { name: Text, keeper: Int, missing_count: Int }
 
-// A page is short, since it needs the whole history of each branch on it.
+// A page is short, since it needs the whole history of each branch on it. It holds one at a time.
 fn list_branches(
   user: SignedIn<Text>,
   request: Request,
@@ -64,27 +65,17 @@ fn list_branches(
 ) -> Page<Summary> {
   in_snapshot(user, tx => {
     page = tx.page<Branch>(access.branches(), "name", paging.page())
-    var standings = List<Standing>(), causes = Set<Change>()
-    for branch in page.items {
-      steps = load_steps(edit tx, branch.id.value)
-      standings.push(Standing.after(steps))
-      for step in steps { causes.add(step.change) }
-    }
 
     // Branches adopt mostly the same changes, so one search serves them all.
-    fixes = load_fixes(edit tx, causes.keys())
+    fixes = load_fixes(edit tx, load_causes(edit tx, page.items.map(branch => branch.id.value)))
     withdrawals = load_withdrawals(edit tx, request, fixes)
-    counts = request.compute(() => {
-      standings.map(standing => repairs.missing(standing, fixes, withdrawals).size)
-    })
-
-    items = List.filled_by(counts.size, at => {
-      Summary {
-        name: page.items[at].name,
-        keeper: page.items[at].keeper,
-        missing_count: counts[at],
-      }
-    })
+    var items = List<Summary>()
+    for branch in page.items {
+      steps = load_steps(edit tx, branch.id.value)
+      missing_count =
+        request.compute(() => repairs.missing(Standing.after(steps), fixes, withdrawals).size)
+      items.push(Summary { name: branch.name, keeper: branch.keeper, missing_count })
+    }
 
     Page { items, next: page.next }
   })
@@ -141,6 +132,19 @@ fn load_steps_near(edit tx: Tx, fixes: [Fix]) -> List<BranchStep> {
     join {access.branches()} on branch.id = applied.branch
     where patch.base = any({bases})
     order by branch.name, applied.position
+    """)
+}
+
+// Loads each change that one of these branches has made, and that some patch fixes.
+fn load_causes(edit tx: Tx, branch_ids: [Int]) -> List<Change> {
+  recorded = access.patches()
+  tx.all<Change>("""
+    select distinct fixed.base, fixed.is_reversal
+    from {recorded} fixed join {access.links()} on link.target = fixed.id and link.kind = 'fixes'
+    where (fixed.base, fixed.is_reversal) in (
+      select made.base, made.is_reversal
+      from {access.histories()} join {recorded} made on made.id = applied.patch
+      where applied.branch = any({branch_ids}))
     """)
 }
 
