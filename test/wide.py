@@ -1,25 +1,40 @@
 #!/usr/bin/env python3
-"""A report's work has to grow with the number of links, and not with the ways through them."""
+"""A report's work has to grow with the number of links, and not with the ways through them.
+
+Each shape has a hundred million such ways, so a search that tried them all would time out.
+"""
+import itertools
+
 from service import call, running, sql, timed
 
 WIDTH = 10_000
 
-# One repair fixes all of the bugs, and each follow-up fixes that repair.
-RECORDS = f"""
+# A branch has only `root`, which each `early` patch fixes. One repair fixes all of those, and each
+# `late` patch fixes the repair. Either kind of link may name the repair, or another `copy` each time.
+RECORDS = """
+create temporary view numbers as select generate_series(1, {width}) n;
 insert into patch (id, subject, base, is_reversal, recorded_by)
-  select id, 'S', id, false, 1 from (
-    select 'repair' union all
-    select kind || n from unnest(array['bug', 'next']) kind, generate_series(1, {WIDTH}) n) t (id);
-insert into link select 'repair', 'fixes', 'bug' || n, 1 from generate_series(1, {WIDTH}) n;
-insert into link select 'next' || n, 'fixes', 'repair', 1 from generate_series(1, {WIDTH}) n;
-insert into branch (name, keeper, next_position) values ('old', 1, {WIDTH} + 1);
-insert into applied (branch, position, patch)
-  select 1, n, 'bug' || n from generate_series(1, {WIDTH}) n;
-analyze patch, link, branch, applied;
+  select '{shape}.' || id, 'S', '{shape}.' || base, false, 1 from (
+    values ('root', 'root'), ('repair', 'repair')
+    union all select 'early' || n, 'early' || n from numbers
+    union all select 'late' || n, 'late' || n from numbers
+    union all select 'copy' || n, 'repair' from numbers) patches (id, base);
+insert into link select '{shape}.' || patch, kind, '{shape}.' || target, 1 from numbers, lateral (
+  values ('copy' || n, 'copies', 'repair'), ('early' || n, 'fixes', 'root'),
+    ({fixer}, 'fixes', 'early' || n), ('late' || n, 'fixes', {fixed})) links (patch, kind, target);
+analyze patch, link;
 """
+NAMES = ["'repair'", "'copy' || n"]
 
 with running():
-    sql(RECORDS)
-    with timed("report on a repair with many reasons and many follow-ups"):
-        missing = call("GET", "/branches/old/missing")["missing"]
-        assert len(missing) == WIDTH + 1 and len(missing[0]["reasons"]) == WIDTH
+    for shape, (fixer, fixed) in enumerate(itertools.product(NAMES, NAMES)):
+        sql(RECORDS.format(width=WIDTH, shape=shape, fixer=fixer, fixed=fixed))
+        call("POST", "/branches", {"name": "old"}, 201)
+        call("POST", "/branches/old/applied", {"patches": [f"{shape}.root"]}, 201)
+        with timed(f"report where {fixer} fixes many patches, and many fix {fixed}"):
+            report = call("GET", "/branches/old/missing")
+            missing = report["missing"]
+            assert len(missing) == 2 * WIDTH + 1 and len(missing[WIDTH]["reasons"]) == WIDTH
+            assert call("GET", f"/patches/{shape}.root/affected")["branches"] == [report]
+            assert call("GET", "/branches")["items"][0]["missing_count"] == len(missing)
+        call("DELETE", "/branches/old", expect=204)
