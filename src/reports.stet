@@ -158,24 +158,30 @@ data FixRow is Row {
 
 // Loads the fixes of `causes`, the fixes of those fixes, and so on, oldest patch first. Copies
 // often repeat a fix between the same two changes, and only the first of those is loaded.
-// The search starts from a row for each cause, which has no patch.
+// Beside the fixes, `found` has a row with no patch for each change that's reached. Only those rows
+// are searched from, so a change is searched once, however many bugs it fixes.
 fn load_fixes(edit tx: Tx, causes: [Change]) -> List<Fix> {
   (recorded, links) = (access.patches(), access.links())
   (bases, reversals) = (causes.map(cause => cause.base), causes.map(cause => cause.is_reversal))
   rows = tx.all<FixRow>("""
     with recursive found as (
-      select '' collate "C" as patch, '' collate "C" as target, base collate "C", is_reversal,
+      select base collate "C", is_reversal, '' collate "C" as patch, '' collate "C" as target,
         '' collate "C" as cause, false as cause_is_reversal, 0::bigint as first, 0::bigint as second
       from unnest({bases}::text[], {reversals}::boolean[]) as given (base, is_reversal)
       union
-      select next.* from found, lateral (
-        select distinct on (fixer.base, fixer.is_reversal) link.patch, link.target, fixer.base,
-          fixer.is_reversal, fixed.base, fixed.is_reversal, fixer.number, fixed.number
+      select fix.base, fix.is_reversal, next.*
+      from found, lateral (
+        select distinct on (fixer.base, fixer.is_reversal) fixer.base, fixer.is_reversal,
+          link.patch, link.target, fixer.number as first, fixed.number as second
         from {recorded} fixed
         join {links} on link.target = fixed.id and link.kind = 'fixes'
         join {recorded} fixer on fixer.id = link.patch
         where fixed.base = found.base and fixed.is_reversal = found.is_reversal
-        order by fixer.base, fixer.is_reversal, fixer.number, fixed.number) next)
+        order by fixer.base, fixer.is_reversal, fixer.number, fixed.number) fix,
+      lateral (values
+        (fix.patch, fix.target, found.base, found.is_reversal, fix.first, fix.second),
+        ('', '', '', false, 0, 0)) next
+      where found.patch = '')
     select patch, target, base, is_reversal, cause, cause_is_reversal
     from found where patch <> '' order by first, second
     """)
