@@ -38,7 +38,7 @@ fn in_snapshot<R, E>(user: SignedIn<Text>, report: fn(edit Tx) -> R fails E) -> 
   slots.run_when_free("reports for {user.id}", () => reports_per_account, time_limit, () => {
     var no_output = ()
     db.long_snapshot(edit no_output, (tx, _) => report(edit tx))
-  }) else fail error.new(429, "Your other reports are still running.", code: "busy")
+  }) else fail error.new(504, "The report ran out of time before its turn came.")
 }
 
 fn show_missing(user: SignedIn<Text>, request: Request, name: BranchName) -> Report {
