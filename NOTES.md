@@ -7,6 +7,16 @@
 - **Should a fix for a bug that my branch doesn't have move its repair up my list?** Here it may, if
   the report comes across that fix, as when the branch once had the bug and undid it. So two reports
   may order unrelated repairs differently. Rule 5 holds in both.
+- **Should my list keep a fix for a patch that it also tells me to revert?** Here it does, since the
+  cause is still in effect. If r undoes and fixes x, and f fixes x, a branch with x is told to apply
+  r and then f, though f may no longer apply. It could be left off, or put before the reversal.
+- **Should a patch that's applied again with its bug mended count as a fix?** Here it can't: if x2
+  undoes a reversal of x, then "x2 fixes x" gets `fixes_itself`. So branches with x are only told if
+  the mended part is recorded as a patch of its own. Nor are they told where an earlier build stored
+  such a link, and nothing points those links out.
+- **Should there be a limit on what one account records?** There's none. A history of several million
+  entries, repeats included, would take its page of `GET /branches` past a report's memory for
+  everyone, until it's deleted. A patch's affected branches come in one reply, which has that limit too.
 
 ## Rules that must always hold
 1. My branch is flagged only for a bug whose cause is in effect on it. Any other repair on my list
@@ -21,6 +31,8 @@
 8. If I apply my whole list from the top, and nothing else is recorded, my list is then empty.
 9. I'm never told to apply a withdrawn repair, and one that I'd otherwise lack is always shown as
    withdrawn. All three reports agree on what is withdrawn.
+10. Reports, however slow, never take the connections that I need to record something, and a busy
+    server only makes my report wait, up to its time limit.
 
 ## Other rules
 - A link has to name recorded patches. Ids are compared exactly, so a short hash isn't the long one.
