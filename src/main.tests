@@ -486,6 +486,41 @@ test "a fix that puts a patch back doesn't let a later reversal withdraw it" {
   })
 }
 
+// ## Fixes for a patch that the list undoes
+
+test "a fix comes before the reversal of the patch that it fixes" {
+  with_branches("x, r undoes x, r fixes x, f fixes x, g fixes f", ann => {
+    _ = apply(ann, "old", "x")
+    expect missing_from("old") == "f r g"
+    expect column(ann.get("/patches/x/affected"), "branches.0.missing", "patch") == "f r g"
+    _ = apply(ann, "old", "f r g")
+    _ = apply(ann, "new", "x r")
+    expect missing_from("old") == "" and missing_from("new") == ""
+  })
+}
+
+test "a fix moves ahead of the reversal of a copy, and takes along the repairs that it fixes" {
+  with_branches("a, y, y1 copies y, s undoes y1, s fixes y1, e fixes a, h fixes y", ann => {
+    record(ann, "h fixes e")
+    _ = apply(ann, "old", "a y")
+    expect missing_from("old") == "e h s"
+  })
+}
+
+test "a fix for a reversal comes before the patch is restored" {
+  with_branches("p, pr undoes p, prr undoes pr, prr fixes pr, pf fixes pr", ann => {
+    _ = apply(ann, "old", "p pr")
+    expect missing_from("old") == "pf p" and report("old").json_at("missing.1.copies") == `["prr"]`
+  })
+}
+
+test "a fix for both a patch and its reversal comes after the reversal" {
+  with_branches("q, qr undoes q, qr fixes q, qf fixes q, qf fixes qr", ann => {
+    _ = apply(ann, "old", "q")
+    expect missing_from("old") == "qr qf"
+  })
+}
+
 // ## Corrected records
 
 test "every report follows a history as it was corrected, and not as it was sent" {
