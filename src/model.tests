@@ -204,29 +204,56 @@ pub fn Model.expect_report(self, found: Report, expected: Report) {
     expect is_in_circle or listed.first_where(first => first == cause or first == repair) == cause
   }
 
+  // A repair also comes before one that undoes its cause, except on a circle of both rules.
+  undoings = @undoings(found.missing, listed)
+  kept =
+    undoings.filter(((undoer, repair)) => not leads_to(repair, undoer, among_listed + undoings))
+  for (undoer, repair) in kept {
+    expect listed.first_where(first => first == undoer or first == repair) == repair
+  }
+
   wanted = @fixes().filter(fix => not @is_withdrawn(fix.patch))
+  steps = @steps(wanted) + kept
   for at, repair in found.missing {
     expect repair.reasons.any(reason => {
       reason.follows is none or found.missing[..at].any(above => reason.follows == above.patch)
     })
 
     // Otherwise the order of recording decides.
-    latest = @latest_turn(repair, wanted)
-    for above in listed[..at] { expect @earliest_turn(above, wanted) <= latest }
+    for other_at, other in found.missing {
+      if other_at != at and not kept.has((listed[other_at], listed[at])) { continue }
+      latest = @latest_turn(other, wanted, steps)
+      for above in listed[..at] { expect @earliest_turn(above, wanted, steps) <= latest }
+    }
   }
 }
 
+// From each listed repair that undoes a cause in effect, to the others that have it as a reason.
+fn Model.undoings(self, missing: [Repair], listed: [Effect]) -> List<(Effect, Effect)> {
+  var found = List<(Effect, Effect)>()
+  for repair in missing {
+    effect = @effect(number(repair.patch))
+    for reason in repair.reasons {
+      undoer = @effect(number(reason.fixes)).undone()
+      if reason.in_effect_through is not none and listed.has(undoer) and undoer != effect {
+        found.push((undoer, effect))
+      }
+    }
+  }
+
+  found
+}
+
 // A repair's turn comes by the first recorded patch that's a reason for it, or is a follow-up.
-fn Model.latest_turn(self, repair: Repair, wanted: [Link]) -> Int {
-  (steps, effect) = (@steps(wanted), @effect(number(repair.patch)))
+fn Model.latest_turn(self, repair: Repair, wanted: [Link], steps: [(Effect, Effect)]) -> Int {
+  effect = @effect(number(repair.patch))
   follow_ups = wanted.filter(fix => leads_to(@effect(fix.target), effect, steps))
   patches = repair.reasons.map(reason => number(reason.patch)) + follow_ups.map(fix => fix.patch)
   patches.min() else panic("each repair has a reason")
 }
 
 // It may come sooner, if an earlier copy of it, or of a follow-up, fixes some other bug.
-fn Model.earliest_turn(self, repair: Effect, wanted: [Link]) -> Int {
-  steps = @steps(wanted)
+fn Model.earliest_turn(self, repair: Effect, wanted: [Link], steps: [(Effect, Effect)]) -> Int {
   fixes = wanted.filter(fix => leads_to(@effect(fix.patch), repair, steps))
   fixes.map(fix => fix.patch).min() else panic("each repair fixes something")
 }

@@ -33,6 +33,33 @@ spec fn climbs(repairs: [Change], fixes: [Fix], numbers: Map<Change, Int>) -> Bo
   }
 }
 
+// Nothing in `listed` fixes a patch that's in effect, after something above it has undone that
+// patch.
+spec fn fixes_before_undoing(listed: [Change], standing: Standing, fixes: [Fix]) -> Bool {
+  every fix in fixes {
+    every at, repair in listed {
+      if repair == fix.repair and standing.has(fix.cause) {
+        not listed[..at].has(fix.cause.opposite())
+      }
+    }
+  }
+}
+
+// Each of `repairs` that undoes a patch in effect has a higher number than the others that fix it.
+spec fn climbs_to_undoing(
+  repairs: [Change],
+  standing: Standing,
+  fixes: [Fix],
+  numbers: Map<Change, Int>,
+) -> Bool {
+  every fix in fixes {
+    undoer = fix.cause.opposite()
+    if standing.has(fix.cause) and repairs.has(fix.repair) and repairs.has(undoer) {
+      fix.repair == undoer or number_of(fix.repair, numbers) < number_of(undoer, numbers)
+    }
+  }
+}
+
 spec fn repairs_in(fixes: [Fix]) -> [Change] { fixes.map(fix => fix.repair) }
 
 // Returns the repairs that the branch lacks, in the order to apply them.
@@ -58,6 +85,14 @@ pub fn missing(standing: Standing, fixes: [Fix], withdrawals: Withdrawals) -> Li
   // Each comes after all of the others that it fixes, unless the list has a circle.
   claim every numbers: Map<Change, Int> {
     if climbs(result, fixes, numbers) { is_in_order(result, fixes) }
+  }
+
+  // Nobody is told to undo a patch and then fix it, if some order avoids that and keeps the last
+  // rule.
+  claim every numbers: Map<Change, Int> {
+    if climbs(result, fixes, numbers) and climbs_to_undoing(result, standing, fixes, numbers) {
+      fixes_before_undoing(result, standing, fixes)
+    }
   }
 
   // Nobody is alarmed over bugs that they don't have, or told to apply a patch and then undo it.

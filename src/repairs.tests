@@ -1,3 +1,4 @@
+import random { Rng }
 import ./changes { Derivation }
 import ./standing { Step }
 
@@ -151,4 +152,86 @@ test "a repair only comes before one that it fixes if they're in a circle of mis
       }
     }
   }
+}
+
+// ## Fixes for a patch that the list undoes
+
+// The branch has a, b and h, and has undone c. Any of the others may be listed, and three of them
+// would undo something that the branch has.
+const mixed_history: Str = "a b c -c h"
+const mixed_repairs: Str = "-a -b c e f g h"
+
+// Draws an order for the patches to be recorded in, and some fixes between them.
+fn mixed_records(edit rng: Rng) -> (List<Text>, List<Fix>) {
+  var repairs = mixed_repairs.words().map(word => "{word}")
+  rng.shuffle(edit repairs)
+  in_effect: List<Text> = ["a", "b", "-c"]
+  var fixes = List<Fix>()
+  for patch in repairs {
+    for target in in_effect {
+      if rng.below(3) == 0 { fixes.push(fix(patch, target)) }
+    }
+
+    for target in repairs {
+      if patch != target and rng.below(10) == 0 { fixes.push(fix(patch, target)) }
+    }
+  }
+
+  (in_effect + repairs, fixes)
+}
+
+// For each listed fix of a cause in effect, a record that the repair which undoes that cause fixes
+// it.
+fn undoings(listed: [Change], standing: Standing, fixes: [Fix]) -> List<Fix> {
+  fixes.filter_map(record => {
+    undoer = if record.cause.is_reversal { record.cause.base } else { "-{record.cause.base}" }
+    applies =
+      standing.has(record.cause) and listed.has(record.repair) and listed.has(change(undoer))
+    if applies and undoer != record.patch { fix(undoer, record.patch) } else { none }
+  })
+}
+
+fn is_kept(record: Fix, listed: [Change]) -> Bool {
+  not (listed.find(record.cause) is some(cause)
+    and listed.find(record.repair) is some(repair)
+    and repair < cause)
+}
+
+test "a fix only comes after the undoing of its cause on a circle, where the older rule wins" {
+  var rng = random.new(1), on_circles = 0, beside_circles = 0
+  standing = standing_after(mixed_history)
+  for _ in 0..3000 {
+    (_, fixes) = mixed_records(edit rng)
+    found = missing(standing, fixes, withdrawals_by(fixes))
+    for record in fixes {
+      expect is_kept(record, found) or leads_back(record.cause, record.repair, found, fixes)
+    }
+
+    pairs = undoings(found, standing, fixes)
+    free = pairs.filter(pair => not leads_back(pair.cause, pair.repair, found, fixes + pairs))
+    expect free.all(pair => is_kept(pair, found))
+    on_circles += pairs.size - free.size
+    if free.size < pairs.size { beside_circles += free.size }
+  }
+
+  expect on_circles > 500 and beside_circles > 500
+}
+
+test "a fix moves ahead of the undoing of its cause as it would of a repair that fixes it" {
+  var rng = random.new(2), compared = 0
+  standing = standing_after(mixed_history)
+  for _ in 0..3000 {
+    (recorded, fixes) = mixed_records(edit rng)
+    found = missing(standing, fixes, withdrawals_by(fixes))
+    pairs = undoings(found, standing, fixes)
+    as_if = (fixes + pairs).sorted_by(record => {
+      (recorded.find(record.patch) else 0, recorded.find(record.target) else 0)
+    })
+
+    if as_if.any(record => leads_back(record.cause, record.repair, found, as_if)) { continue }
+    expect missing(standing, as_if, withdrawals_by(fixes)) == found
+    compared += pairs.size
+  }
+
+  expect compared > 500
 }
