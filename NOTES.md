@@ -7,9 +7,6 @@
 - **Should a fix for a bug that my branch doesn't have move its repair up my list?** Here it may, if
   the report comes across that fix, as when the branch once had the bug and undid it. So two reports
   may order unrelated repairs differently. Rule 5 holds in both.
-- **Should my list keep a fix for a patch that it also tells me to revert?** Here it does, since the
-  cause is still in effect. If r undoes and fixes x, and f fixes x, a branch with x is told to apply
-  r and then f, though f may no longer apply. It could be left off, or put before the reversal.
 - **Should a patch that's applied again with its bug mended count as a fix?** Here it can't: if x2
   undoes a reversal of x, then "x2 fixes x" gets `fixes_itself`. So branches with x are only told if
   the mended part is recorded as a patch of its own. Nor are they told where an earlier build stored
@@ -33,6 +30,8 @@
    withdrawn. All three reports agree on what is withdrawn.
 10. Reports, however slow, never take the connections that I need to record something, and a busy
     server only makes my report wait, up to its time limit.
+11. Going down my list, I'm not told to fix a patch that I've just been told to undo, unless the
+    records leave no other order.
 
 ## Other rules
 - A link has to name recorded patches. Ids are compared exactly, so a short hash isn't the long one.
@@ -61,3 +60,8 @@
 - Changes may fix each other in a circle by way of their copies, as when a copy of a patch fixes that
   patch's own fix. Rule 5 can't hold around a circle whose repairs are all missing, but each still
   comes after a reason for it. The rule holds for every other pair on the list.
+- A repair whose reason is a cause in effect comes before any other on the list that undoes that
+  cause, or restores what it took out. It moves ahead as if that one were recorded as fixing it. In a
+  patch's affected branches, only the repairs and reasons in that report count.
+- Rules 5 and 11 may go in a circle together, as when a repair fixes both a patch and its reversal.
+  Rule 11 then gives way, for just the pairs on that circle. Only listed repairs make such a circle.

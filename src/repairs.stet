@@ -1,5 +1,5 @@
 // Follows repairs forward from the bugs that are in effect on a branch, and puts them in order.
-part proofs/repairs
+part waits, proofs/repairs
 
 import ./changes { Change, Derivation, Fix, is_base }
 import ./standing { Standing, Step, is_in_effect }
@@ -102,32 +102,111 @@ pub fn missing(standing: Standing, fixes: [Fix], withdrawals: Withdrawals) -> Li
   }
 
   wanted = fixes.filter(fix => not withdrawals.has(fix))
-  listed = follow(standing, wanted)
+  listed = list_with_waits(standing, wanted)
   prove listed.is_empty() or is_called_for(listed[0], standing, [], wanted)
+  prove every fix in fixes {
+    if listed.has(fix.repair) { wanted.has(fix) }
+  }
+
+  prove every numbers: Map<Change, Int> {
+    if climbs(listed, fixes, numbers) { climbs(listed, wanted, numbers) }
+  }
+
+  prove every numbers: Map<Change, Int> {
+    if climbs_to_undoing(listed, standing, fixes, numbers) {
+      climbs_to_undoing(listed, standing, wanted, numbers)
+    }
+  }
+
+  listed
+}
+
+// The list has just the repairs that `fixes` call for, and has each once, below a reason for it.
+spec fn answers(listed: [Change], standing: Standing, fixes: [Fix]) -> Bool {
+  (every at, repair in listed {
+    standing.lacks(repair)
+      and is_called_for(repair, standing, listed[..at], fixes)
+      and not listed[..at].has(repair)
+  })
+    and every fix in fixes {
+      if standing.lacks(fix.repair) and (standing.has(fix.cause) or listed.has(fix.cause)) {
+        listed.has(fix.repair)
+      }
+    }
+}
+
+// Which repairs wait depends on which are listed, so a list with any waits is made twice.
+fn list_with_waits(standing: Standing, fixes: [Fix]) -> List<Change> {
+  claim answers(result, standing, fixes)
+  claim every numbers: Map<Change, Int> {
+    if climbs(result, fixes, numbers) { is_in_order(result, fixes) }
+  }
+
+  claim every numbers: Map<Change, Int> {
+    if climbs(result, fixes, numbers) and climbs_to_undoing(result, standing, fixes, numbers) {
+      fixes_before_undoing(result, standing, fixes)
+    }
+  }
+
+  listed = list_in_order(standing, fixes, fixes)
+  waits = waits_among(listed, standing, fixes)
+  if waits.is_empty() {
+    proof waits_are_kept(listed, listed, standing, fixes, waits, fixes)
+    return listed
+  }
+
+  ordering = with_waits(fixes, waits)
+  reordered = list_in_order(standing, fixes, ordering)
+  proof none_is_lost(standing, fixes, listed, reordered, listed.size)
+  proof none_is_lost(standing, fixes, reordered, listed, reordered.size)
+  proof waits_are_kept(listed, reordered, standing, fixes, waits, ordering)
+  reordered
+}
+
+// Only `fixes` bring a repair onto the list. `ordering` has them all, and decides its place.
+fn list_in_order(standing: Standing, fixes: [Fix], ordering: [Fix]) -> List<Change> {
+  proved require every fix in fixes { ordering.has(fix) }
+
+  claim answers(result, standing, fixes)
+  claim every tiers: Tiers {
+    if ascends(result, ordering, tiers) { is_in_order(result, ordering) }
+  }
+
+  listed = follow(standing, fixes, ordering)
   places = places_in(listed)
-  if not wanted.any(fix => is_out_of_order(fix, places)) {
+  if not ordering.any(fix => is_out_of_order(fix, places)) {
     prove every at, repair in listed { places.get(repair) == at }
-    prove is_in_order(listed, wanted)
+    prove is_in_order(listed, ordering)
     return listed
   }
 
   // Only a circle upsets the order. It may pass through a repair that isn't missing, so the missing
   // ones are put in order again by themselves.
-  own_fixes = wanted.filter(fix => places.has(fix.repair)).sorted_by(fix => places[fix.repair])
-  prove every fix in own_fixes { wanted.has(fix) and listed.has(fix.repair) }
-  prove every fix in wanted {
+  own_fixes = fixes.filter(fix => places.has(fix.repair))
+  own_ordering = ordering.filter(fix => places.has(fix.repair)).sorted_by(fix => places[fix.repair])
+  prove every fix in own_fixes { fixes.has(fix) and listed.has(fix.repair) }
+  prove every fix in fixes {
     if listed.has(fix.repair) { own_fixes.has(fix) }
   }
 
-  reordered = follow(standing, own_fixes)
-  proof none_is_lost(standing, wanted, listed, reordered, listed.size)
-  prove every repair in repairs_in(own_fixes) { reordered.has(repair) }
-  prove every numbers: Map<Change, Int> {
-    if climbs(reordered, fixes, numbers) { climbs(repairs_in(own_fixes), own_fixes, numbers) }
+  prove every fix in own_ordering { ordering.has(fix) and listed.has(fix.repair) }
+  prove every fix in ordering {
+    if listed.has(fix.repair) { own_ordering.has(fix) }
   }
 
-  prove every fix in fixes {
-    if reordered.has(fix.repair) { own_fixes.has(fix) }
+  reordered = follow(standing, own_fixes, own_ordering)
+  proof none_is_lost(standing, fixes, listed, reordered, listed.size)
+  prove every repair in listed { reordered.has(repair) }
+  prove every repair in reordered { listed.has(repair) }
+  prove every repair in repairs_in(own_ordering) { reordered.has(repair) }
+  prove every tiers: Tiers {
+    if ascends(reordered, ordering, tiers) {
+      ascends(repairs_in(own_ordering), own_ordering, tiers)
+    }
+  }
+
+  prove every fix in ordering {
+    if reordered.has(fix.repair) { own_ordering.has(fix) }
   }
 
   reordered
@@ -148,27 +227,18 @@ fn is_out_of_order(fix: Fix, places: Map<Change, Int>) -> Bool {
 }
 
 // Lists each repair that the branch lacks, once a bug that's in effect or is listed calls for it.
-fn follow(standing: Standing, fixes: [Fix]) -> List<Change> {
-  claim every at, repair in result {
-    standing.lacks(repair) and is_called_for(repair, standing, result[..at], fixes)
-  }
+fn follow(standing: Standing, fixes: [Fix], ordering: [Fix]) -> List<Change> {
+  proved require every fix in fixes { ordering.has(fix) }
 
-  claim every fix in fixes {
-    if standing.lacks(fix.repair) and (standing.has(fix.cause) or result.has(fix.cause)) {
-      result.has(fix.repair)
-    }
-  }
-
-  claim every at, repair in result { not result[..at].has(repair) }
-
-  claim every numbers: Map<Change, Int> {
-    if climbs(repairs_in(fixes), fixes, numbers) { is_in_order(result, fixes) }
+  claim answers(result, standing, fixes)
+  claim every tiers: Tiers {
+    if ascends(repairs_in(ordering), ordering, tiers) { is_in_order(result, ordering) }
   }
 
   // A repair only joins the queue once it has a reason, so only the order depends on the ranks.
-  var queue = Queue { ranks: rank_repairs(fixes) }
+  var queue = Queue { ranks: rank_repairs(ordering) }
   spec ranks = queue.ranks
-  spec has_no_circle = climbs(repairs_in(fixes), fixes, ranks)
+  spec has_no_circle = climbs(repairs_in(ordering), ordering, ranks)
   queue.add(fixes.filter(fix => standing.has(fix.cause)))
 
   by_cause = fixes.group_by(fix => fix.cause)
@@ -189,6 +259,7 @@ fn follow(standing: Standing, fixes: [Fix]) -> List<Change> {
       }
     }
 
+    invariant every at, change in listed { not listed[..at].has(change) }
     invariant identical(queue.ranks, ranks)
 
     // A follow-up ranks above its cause, so the ranks on the list only rise.
@@ -214,6 +285,8 @@ fn follow(standing: Standing, fixes: [Fix]) -> List<Change> {
       if fix.cause == repair { follow_ups.has(fix) }
     }
 
+    prove repairs_in(ordering).has(repair)
+    prove every fix in follow_ups { ordering.has(fix) and repairs_in(ordering).has(fix.repair) }
     prove if has_no_circle {
       every fix in follow_ups { number_of(repair, ranks) < number_of(fix.repair, ranks) }
     }
@@ -221,7 +294,7 @@ fn follow(standing: Standing, fixes: [Fix]) -> List<Change> {
     queue.add(follow_ups)
   }
 
-  prove every repair in listed { repairs_in(fixes).has(repair) }
+  prove every repair in listed { repairs_in(ordering).has(repair) }
   listed
 }
 
@@ -344,8 +417,9 @@ type Visit = enter(Change) | leave(Change)
 // it. Changes can fix each other in a circle, by way of their copies, and no order suits all of
 // those.
 fn rank_repairs(fixes: [Fix]) -> Map<Change, Int> {
-  claim every numbers: Map<Change, Int> {
-    if climbs(repairs_in(fixes), fixes, numbers) { climbs(repairs_in(fixes), fixes, result) }
+  claim every repair: Change { result.has(repair) == repairs_in(fixes).has(repair) }
+  claim every tiers: Tiers {
+    if ascends(repairs_in(fixes), fixes, tiers) { climbs(repairs_in(fixes), fixes, result) }
   }
 
   by_repair = fixes.group_by(fix => fix.repair)
@@ -354,6 +428,7 @@ fn rank_repairs(fixes: [Fix]) -> Map<Change, Int> {
 
   while visits.pop() is some(visit) {
     invariant every repair, rank in ranks { rank < ranks.size and entered.has(repair) }
+    invariant every repair in entered { repairs_in(fixes).has(repair) }
     invariant every repair in entered { ranks.has(repair) or visits.has(:leave(repair)) }
     invariant every fix in fixes { entered.has(fix.repair) or visits.has(:enter(fix.repair)) }
     invariant every at, pending in visits {
@@ -362,16 +437,16 @@ fn rank_repairs(fixes: [Fix]) -> Map<Change, Int> {
       }
     }
 
-    invariant every numbers: Map<Change, Int> {
-      if climbs(repairs_in(fixes), fixes, numbers) { descends(visits, fixes, numbers) }
+    invariant every tiers: Tiers {
+      if ascends(repairs_in(fixes), fixes, tiers) { descends(visits, fixes, tiers) }
     }
 
-    invariant every numbers: Map<Change, Int> {
-      if climbs(repairs_in(fixes), fixes, numbers) { awaits_causes(visits, fixes, ranks) }
+    invariant every tiers: Tiers {
+      if ascends(repairs_in(fixes), fixes, tiers) { awaits_causes(visits, fixes, ranks) }
     }
 
-    invariant every numbers: Map<Change, Int> {
-      if climbs(repairs_in(fixes), fixes, numbers) { ranks_causes_first(fixes, ranks) }
+    invariant every tiers: Tiers {
+      if ascends(repairs_in(fixes), fixes, tiers) { ranks_causes_first(fixes, ranks) }
     }
 
     match visit {
@@ -380,8 +455,8 @@ fn rank_repairs(fixes: [Fix]) -> Map<Change, Int> {
         entered.add(repair)
         visits.push(:leave(repair))
         spec below = visits
-        prove every numbers: Map<Change, Int> {
-          if climbs(repairs_in(fixes), fixes, numbers) {
+        prove every tiers: Tiers {
+          if ascends(repairs_in(fixes), fixes, tiers) {
             every at in 0..below.size - 1 { awaits_causes_at(below, at, fixes, ranks) }
           }
         }

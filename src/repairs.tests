@@ -63,7 +63,7 @@ test "a withdrawn repair is never missing, and is a cause only where it's in eff
   fixes = "b>a -b>b f>b c>a"
   expect missing_after("a", "b>a -b>b") == ""
   expect missing_after(each("a", "a b -b"), fixes) == "c"
-  expect missing_after("a b", fixes) == "-b f c"
+  expect missing_after("a b", fixes) == "f -b c"
 }
 
 test "a withdrawn repair has no say in the order of the others" {

@@ -25,6 +25,23 @@ proof fn none_is_lost(
   if count > 0 { none_is_lost(standing, fixes, listed, other, count - 1) }
 }
 
+// Repairs are compared by their levels, and within a level by their numbers.
+spec data Tiers { levels: Map<Change, Int>, numbers: Map<Change, Int> }
+
+spec fn Tiers.is_below(self, a: Change, b: Change) -> Bool {
+  number_of(a, @levels) < number_of(b, @levels)
+    or (number_of(a, @levels) == number_of(b, @levels)
+      and number_of(a, @numbers) < number_of(b, @numbers))
+}
+
+// Like `climbs`, this shows that there's no circle. With two numbers, waits can climb by one of
+// them and fixes by the other.
+spec fn ascends(repairs: [Change], fixes: [Fix], tiers: Tiers) -> Bool {
+  every fix in fixes {
+    if repairs.has(fix.cause) and repairs.has(fix.repair) { tiers.is_below(fix.cause, fix.repair) }
+  }
+}
+
 // ## The search in rank_repairs
 
 spec fn Visit.change(self) -> Change {
@@ -33,12 +50,12 @@ spec fn Visit.change(self) -> Change {
   }
 }
 
-// Whatever is visited before a repair is left has a lower number, so it isn't that repair again.
-spec fn descends(visits: [Visit], fixes: [Fix], numbers: Map<Change, Int>) -> Bool {
+// Whatever is visited before a repair is left is below it, so it isn't that repair again.
+spec fn descends(visits: [Visit], fixes: [Fix], tiers: Tiers) -> Bool {
   every above in 0..visits.size {
     every at in 0..above {
       if visits[at] is :leave(repair) and repairs_in(fixes).has(visits[above].change()) {
-        number_of(visits[above].change(), numbers) < number_of(repair, numbers)
+        tiers.is_below(visits[above].change(), repair)
       }
     }
   }
@@ -84,5 +101,99 @@ spec fn ranks_causes_first(fixes: [Fix], ranks: Map<Change, Int>) -> Bool {
     if ranks.has(fix.repair) and repairs_in(fixes).has(fix.cause) {
       ranks.has(fix.cause) and number_of(fix.cause, ranks) < number_of(fix.repair, ranks)
     }
+  }
+}
+
+// ## Waits
+
+spec fn rises(items: [Ranked]) -> Bool {
+  every above in 0..items.size {
+    every at in 0..above { items[at].rank <= items[above].rank }
+  }
+}
+
+// None of `repairs` has a lower number than one of them that it fixes.
+spec fn never_falls(repairs: [Change], fixes: [Fix], numbers: Map<Change, Int>) -> Bool {
+  every fix in fixes {
+    if repairs.has(fix.cause) and repairs.has(fix.repair) {
+      number_of(fix.cause, numbers) <= number_of(fix.repair, numbers)
+    }
+  }
+}
+
+// No fix goes down a level, and each wait goes up one. So the waits close no circle.
+spec fn has_levels(listed: [Change], fixes: [Fix], waits: [Fix]) -> Bool {
+  any levels: Map<Change, Int> {
+    never_falls(listed, fixes, levels) and climbs(listed, waits, levels)
+  }
+}
+
+// Each listed fix of a cause in effect is waited for by any other repair that undoes that cause.
+spec fn has_every_wait(listed: [Change], standing: Standing, fixes: [Fix], waits: [Fix]) -> Bool {
+  every fix in fixes {
+    undoer = fix.cause.opposite()
+    if standing.has(fix.cause) and listed.has(fix.repair) and listed.has(undoer) {
+      fix.repair == undoer or waits.has(wait_for(fix))
+    }
+  }
+}
+
+// Ordering by the fixes and their waits together keeps both of the rules about order.
+proof fn waits_are_kept(
+  listed: [Change],
+  reordered: [Change],
+  standing: Standing,
+  fixes: [Fix],
+  waits: [Fix],
+  ordering: [Fix],
+) {
+  require every repair: Change { reordered.has(repair) == listed.has(repair) }
+  require every at, repair in reordered { not reordered[..at].has(repair) }
+  require every fix: Fix { ordering.has(fix) == (fixes.has(fix) or waits.has(fix)) }
+  require has_levels(listed, fixes, waits)
+  require every numbers: Map<Change, Int> {
+    if climbs(listed, fixes, numbers) and climbs_to_undoing(listed, standing, fixes, numbers) {
+      has_every_wait(listed, standing, fixes, waits)
+    }
+  }
+
+  require every tiers: Tiers {
+    if ascends(reordered, ordering, tiers) { is_in_order(reordered, ordering) }
+  }
+
+  claim every numbers: Map<Change, Int> {
+    if climbs(reordered, fixes, numbers) { is_in_order(reordered, fixes) }
+  }
+
+  claim every numbers: Map<Change, Int> {
+    if climbs(reordered, fixes, numbers)
+        and climbs_to_undoing(reordered, standing, fixes, numbers) {
+      fixes_before_undoing(reordered, standing, fixes)
+    }
+  }
+
+  prove every levels: Map<Change, Int> {
+    every numbers: Map<Change, Int> {
+      if never_falls(listed, fixes, levels)
+          and climbs(listed, waits, levels)
+          and climbs(reordered, fixes, numbers) {
+        ascends(reordered, ordering, Tiers { levels, numbers })
+      }
+    }
+  }
+
+  prove every numbers: Map<Change, Int> {
+    if climbs(reordered, fixes, numbers) { is_in_order(reordered, ordering) }
+  }
+
+  prove every numbers: Map<Change, Int> {
+    if climbs(reordered, fixes, numbers)
+        and climbs_to_undoing(reordered, standing, fixes, numbers) {
+      climbs(listed, fixes, numbers) and climbs_to_undoing(listed, standing, fixes, numbers)
+    }
+  }
+
+  prove if has_every_wait(listed, standing, fixes, waits) and is_in_order(reordered, ordering) {
+    fixes_before_undoing(reordered, standing, fixes)
   }
 }
