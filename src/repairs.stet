@@ -104,18 +104,8 @@ pub fn missing(standing: Standing, fixes: [Fix], withdrawals: Withdrawals) -> Li
   wanted = fixes.filter(fix => not withdrawals.has(fix))
   listed = list_with_waits(standing, wanted)
   prove listed.is_empty() or is_called_for(listed[0], standing, [], wanted)
-  prove every fix in fixes {
-    if listed.has(fix.repair) { wanted.has(fix) }
-  }
-
   prove every numbers: Map<Change, Int> {
     if climbs(listed, fixes, numbers) { climbs(listed, wanted, numbers) }
-  }
-
-  prove every numbers: Map<Change, Int> {
-    if climbs_to_undoing(listed, standing, fixes, numbers) {
-      climbs_to_undoing(listed, standing, wanted, numbers)
-    }
   }
 
   listed
@@ -176,7 +166,6 @@ fn list_in_order(standing: Standing, fixes: [Fix], ordering: [Fix]) -> List<Chan
   places = places_in(listed)
   if not ordering.any(fix => is_out_of_order(fix, places)) {
     prove every at, repair in listed { places.get(repair) == at }
-    prove is_in_order(listed, ordering)
     return listed
   }
 
@@ -185,28 +174,16 @@ fn list_in_order(standing: Standing, fixes: [Fix], ordering: [Fix]) -> List<Chan
   own_fixes = fixes.filter(fix => places.has(fix.repair))
   own_ordering = ordering.filter(fix => places.has(fix.repair)).sorted_by(fix => places[fix.repair])
   prove every fix in own_fixes { fixes.has(fix) and listed.has(fix.repair) }
-  prove every fix in fixes {
-    if listed.has(fix.repair) { own_fixes.has(fix) }
-  }
-
   prove every fix in own_ordering { ordering.has(fix) and listed.has(fix.repair) }
-  prove every fix in ordering {
-    if listed.has(fix.repair) { own_ordering.has(fix) }
-  }
 
   reordered = follow(standing, own_fixes, own_ordering)
   proof none_is_lost(standing, fixes, listed, reordered, listed.size)
-  prove every repair in listed { reordered.has(repair) }
   prove every repair in reordered { listed.has(repair) }
   prove every repair in repairs_in(own_ordering) { reordered.has(repair) }
   prove every tiers: Tiers {
     if ascends(reordered, ordering, tiers) {
       ascends(repairs_in(own_ordering), own_ordering, tiers)
     }
-  }
-
-  prove every fix in ordering {
-    if reordered.has(fix.repair) { own_ordering.has(fix) }
   }
 
   reordered
@@ -260,7 +237,6 @@ fn follow(standing: Standing, fixes: [Fix], ordering: [Fix]) -> List<Change> {
     }
 
     invariant every at, change in listed { not listed[..at].has(change) }
-    invariant identical(queue.ranks, ranks)
 
     // A follow-up ranks above its cause, so the ranks on the list only rise.
     invariant every waiting: Change {

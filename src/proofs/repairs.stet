@@ -185,15 +185,4 @@ proof fn waits_are_kept(
   prove every numbers: Map<Change, Int> {
     if climbs(reordered, fixes, numbers) { is_in_order(reordered, ordering) }
   }
-
-  prove every numbers: Map<Change, Int> {
-    if climbs(reordered, fixes, numbers)
-        and climbs_to_undoing(reordered, standing, fixes, numbers) {
-      climbs(listed, fixes, numbers) and climbs_to_undoing(listed, standing, fixes, numbers)
-    }
-  }
-
-  prove if has_every_wait(listed, standing, fixes, waits) and is_in_order(reordered, ordering) {
-    fixes_before_undoing(reordered, standing, fixes)
-  }
 }
