@@ -10,21 +10,40 @@ import time
 TOKEN = secrets.token_hex(16)
 
 
-def call(method, path, body=None, expect=200, token=TOKEN):
-    connection = http.client.HTTPConnection("127.0.0.1", int(os.environ["PORT"]), timeout=60)
+def send(method, path, body=None, token=TOKEN, timeout=60):
+    connection = http.client.HTTPConnection("127.0.0.1", int(os.environ["PORT"]), timeout=timeout)
     with contextlib.closing(connection):
         headers = {"Authorization": f"Bearer {token}", "Content-Type": "application/json"}
         connection.request(method, path, None if body is None else json.dumps(body), headers)
         reply = connection.getresponse()
         text = reply.read()
-    assert reply.status == expect, (method, path[:80], reply.status, text[:200])
-    return json.loads(text) if text.startswith(b"{") else None
+    return reply.status, json.loads(text) if text.startswith(b"{") else None
+
+
+def call(method, path, body=None, expect=200, **options):
+    status, reply = send(method, path, body, **options)
+    assert status == expect, (method, path[:80], status, str(reply)[:200])
+    return reply
 
 
 def sql(statements):
     psql = ["psql", "-qAt", "-v", "ON_ERROR_STOP=1", os.environ["DATABASE_URL"]]
     done = subprocess.run(psql, input=statements, stdout=subprocess.PIPE, text=True, check=True)
     return done.stdout
+
+
+def load_entries(select):
+    """Adds rows of (branch, position, patch). Their keys are checked all at once, which is faster."""
+    sql(f"""
+        alter table applied drop constraint applied_branch_fkey, drop constraint applied_patch_fkey;
+        insert into applied (branch, position, patch) {select};
+        analyze patch, link, branch, applied;
+        alter table applied add foreign key (branch) references branch on delete cascade,
+          add foreign key (patch) references patch;
+        update branch set next_position = next + 1
+          from (select branch, max(position) as next from applied group by branch) last
+          where last.branch = branch.id and next >= next_position;
+        """)
 
 
 @contextlib.contextmanager

@@ -1,0 +1,72 @@
+#!/usr/bin/env python3
+"""A history takes entries up to its limit and no further, and a full one still gets its reports."""
+from concurrent.futures import ThreadPoolExecutor
+
+from service import call, load_entries, running, send, sql, timed
+
+LIMIT = 2_000_000
+ENTRIES = "/branches/nightly/applied"
+ids = [f"{number:0100}" for number in range(1001)]
+
+# A script has sent the same thousand patches every night. The next patch fixes the first of them.
+RECORDS = """
+insert into patch (id, subject, base, is_reversal, recorded_by)
+  select id, 'S', id, false, 1 from generate_series(0, 1000) n, lpad(n::text, 100, '0') id;
+insert into link values (lpad('1000', 100, '0'), 'fixes', lpad('0', 100, '0'), 1);
+insert into branch (name, keeper) values ('nightly', 1), ('other', 1);
+"""
+NIGHTS = "select 1, n, lpad((n % 1000)::text, 100, '0') from generate_series(0, 1998999) n"
+
+
+def length():
+    return int(sql("select count(*) from applied where branch = 1"))
+
+
+def add(count, **where):
+    status, reply = send("POST", ENTRIES, {"patches": ids[:count], **where})
+    return f"{status} {reply['code']}" if status == 409 else str(status)
+
+
+def first_entry():
+    return call("GET", f"{ENTRIES}?limit=1")["items"][0]["id"]
+
+
+def remove_one():
+    call("DELETE", f"{ENTRIES}/{first_entry()}", expect=204)
+
+
+with running(), ThreadPoolExecutor(8) as pool:
+    with timed("load a history of 1,999,000 entries"):
+        sql(RECORDS)
+        load_entries(NIGHTS)
+
+    with timed("race two batches for the last 1,000 places"):
+        assert sorted(pool.map(add, [1000, 1000])) == ["201", "409 history_full"]
+        assert length() == LIMIT
+
+    with timed("fill the last place"):
+        remove_one()
+        assert add(2) == "409 history_full" and length() == LIMIT - 1
+        assert add(1) == "201"
+        assert add(1) == add(1, before=first_entry()) == "409 history_full"
+        remove_one()
+        assert add(1) == "201" and length() == LIMIT
+        call("POST", "/branches/other/applied", {"patches": ids[1:]}, 201)
+
+    with timed("report on the full history"):
+        report = call("GET", "/branches/nightly/missing")
+        assert [repair["patch"] for repair in report["missing"]] == ids[1000:]
+        assert [branch["missing_count"] for branch in call("GET", "/branches")["items"]] == [1, 0]
+        assert call("GET", f"/patches/{ids[0]}/affected")["branches"] == [report]
+
+    with timed("keep a history that an earlier build let grow past the limit"):
+        sql(f"""
+            insert into applied (branch, position, patch)
+              select 1, next_position + n, '{ids[1]}' from branch, generate_series(0, 1) n where id = 1;
+            update branch set next_position = next_position + 2 where id = 1;
+            """)
+        for _ in range(3):
+            assert add(1) == "409 history_full"
+            remove_one()
+        assert add(1) == "201" and length() == LIMIT
+        call("DELETE", "/branches/nightly", expect=204)
