@@ -1,5 +1,6 @@
 #!/usr/bin/env python3
 """A history takes entries up to its limit and no further, and a full one still gets its reports."""
+import random
 from concurrent.futures import ThreadPoolExecutor
 
 from service import call, load_entries, running, send, sql, timed
@@ -58,6 +59,23 @@ with running(), ThreadPoolExecutor(8) as pool:
         assert [repair["patch"] for repair in report["missing"]] == ids[1000:]
         assert [branch["missing_count"] for branch in call("GET", "/branches")["items"]] == [1, 0]
         assert call("GET", f"/patches/{ids[0]}/affected")["branches"] == [report]
+
+    # In any order of the calls, those that are refused wouldn't fit beside those that are accepted.
+    with timed("race drawn batches for the room that removals leave"):
+        draw, room = random.Random(1), 0
+        for _ in range(12):
+            for _ in range(draw.randrange(9)):
+                remove_one()
+                room += 1
+            last = sql("select max(id) from applied where branch = 1")
+            places = [{}, {"before": first_entry()}, {"before": int(last)}]
+            batches = [(draw.randint(1, 4), draw.choice(places)) for _ in range(draw.randint(1, 4))]
+            answers = list(pool.map(lambda batch: add(batch[0], **batch[1]), batches))
+            room -= sum(size for (size, _), answer in zip(batches, answers) if answer == "201")
+            assert room >= 0 and length() == LIMIT - room
+            for (size, _), answer in zip(batches, answers):
+                assert answer == "201" or (answer == "409 history_full" and size > room)
+        assert room == 0 or add(room) == "201"
 
     with timed("keep a history that an earlier build let grow past the limit"):
         sql(f"""

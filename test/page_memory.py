@@ -1,8 +1,8 @@
 #!/usr/bin/env python3
-"""A page of branches has to fit in not much more memory than one branch's report needs."""
+"""A report's memory mustn't grow with the length of a history, nor a page's with its branches."""
 import os
 
-from service import call, running, sql, timed
+from service import call, load_entries, running, sql, timed
 
 # Each branch has 30,000 patches that no other has, with the longest ids, and lacks a fix for one.
 RECORDS = """
@@ -20,7 +20,10 @@ insert into applied (branch, position, patch)
 analyze applied;
 """
 
-# One history takes about 20 MB.
+# Each of these has 300,000 entries: all different, or one patch with no fix, or one that has a fix.
+LONG = {"different": "n", "repeats": "0", "repeats-with-fix": "299990"}
+
+# A whole history of 30,000 would take about 20 MB.
 os.environ["STET_MEMORY"] = "128M"
 
 with running():
@@ -31,3 +34,17 @@ with running():
         assert counts == [1] * 10
     with timed("list them all on a page"):
         assert [branch["missing_count"] for branch in call("GET", "/branches")["items"]] == counts
+
+    for name, number in LONG.items():
+        with timed(f"load a long history: {name}"):
+            branch = call("POST", "/branches", {"name": f"a-{name}"}, 201)["id"]
+            patch = f"lpad(({number})::text, 100, '0')"
+            load_entries(f"select {branch}, n, {patch} from generate_series(0, 299999) n")
+    with timed("report on each long history, and list them on a page"):
+        counts = [len(call("GET", f"/branches/a-{name}/missing")["missing"]) for name in LONG]
+        assert counts == [10, 0, 1]
+        page = call("GET", "/branches")["items"]
+        assert [branch["missing_count"] for branch in page] == counts + [1] * 7
+        affected = call("GET", f"/patches/{299990:0100}/affected")["branches"]
+        names = [branch["branch"] for branch in affected]
+        assert names == ["a-different", "a-repeats-with-fix", "b0"]
