@@ -19,6 +19,9 @@ pub fn add_routes(edit router: http.Router<Text>) {
   router.change("DELETE /branches/:name/applied/:entry", delete_entry)
 }
 
+// Repeats count too.
+const max_entries = 2_000_000
+
 type Batch = List<PatchId> where 1 <= it.size <= 1000
 
 // The patches are oldest first. They go at the end of the history, or just before the given entry.
@@ -62,14 +65,21 @@ fn make_room(edit tx: Tx, user: MaybeStaff<Text>, branch: Int, count: Int, befor
     where id = {branch} returning next_position
     """))
 
-  entry = before else return end - count
   history = access.kept_history(user, branch)
-  start = tx.one<Int>("select position from {history} where id = {entry}")
-    else fail error.with_field(
+  next = before.map(entry => {
+    tx.one<Int>("select position from {history} where id = {entry}") else fail error.with_field(
       error.new(422, "The branch has no such entry.", code: "unknown_entry"),
       "before",
     )
+  })
 
+  // Every entry that was ever added has moved `end` on, so most histories needn't be counted.
+  if end > max_entries
+      and row.required(tx.one<Int>("select count(*) from {history}")) + count > max_entries {
+    fail error.conflict("A history holds at most {max_entries} entries.", code: "history_full")
+  }
+
+  start = next else return end - count
   tx.execute("update {history} set position = position + {count} where position >= {start}")
   start
 }
