@@ -11,9 +11,10 @@
   undoes a reversal of x, then "x2 fixes x" gets `fixes_itself`. So branches with x are only told if
   the mended part is recorded as a patch of its own. Nor are they told where an earlier build stored
   such a link, and nothing points those links out.
-- **Should there be a limit on what one account records?** There's none. A history of several million
-  entries, repeats included, would take its page of `GET /branches` past a report's memory for
-  everyone, until it's deleted. A patch's affected branches come in one reply, which has that limit too.
+- **Should a report be able to take in any number of fixes?** A history's length no longer counts
+  against a report's 1 GiB, but the fixes for its patches do, whether or not it has applied them.
+  With ids of 100 characters, about 250,000 fit. Past that its report gets 507, and with somewhat
+  more, so does its page of `GET /branches`. There's no quota on fixes.
 
 ## Rules that must always hold
 1. My branch is flagged only for a bug whose cause is in effect on it. Any other repair on my list
@@ -32,6 +33,8 @@
     server only makes my report wait, up to its time limit.
 11. Going down my list, I'm not told to fix a patch that I've just been told to undo, unless the
     records leave no other order.
+12. No history grows past the limit, and the length of one within it never stops anyone from listing
+    branches.
 
 ## Other rules
 - A link has to name recorded patches. Ids are compared exactly, so a short hash isn't the long one.

@@ -7,7 +7,7 @@ import server/http { Request, SignedIn }
 import server/owned
 import server/slots
 import server/verbs { Verbs }
-import ./access
+import ./access { Applied }
 import ./advice { Candidate, Report }
 import ./branches { Branch }
 import ./changes { Change, Derivation, Fix }
@@ -44,10 +44,10 @@ fn in_snapshot<R, E>(user: SignedIn<Text>, report: fn(edit Tx) -> R fails E) -> 
 fn show_missing(user: SignedIn<Text>, request: Request, name: BranchName) -> Report {
   in_snapshot(user, tx => {
     branch = branches.find(edit tx, name).id.value
-    steps = load_steps(edit tx, branch)
     fixes = load_fixes(edit tx, load_causes(edit tx, [branch]))
     withdrawals = load_withdrawals(edit tx, request, fixes)
-    standing = request.compute(() => Standing.after(steps))
+    steps = load_steps(edit tx, [branch], fixes)
+    standing = request.compute(() => standing_of(branch, steps))
     missing = request.compute(() => repairs.missing(standing, fixes, withdrawals))
     withdrawn = request.compute(() => repairs.withdrawn(standing, fixes, withdrawals, missing))
     candidates = load_candidates(edit tx, missing + withdrawn.keys())
@@ -57,7 +57,7 @@ fn show_missing(user: SignedIn<Text>, request: Request, name: BranchName) -> Rep
 
 data Summary is Json { name: Text, keeper: Int, missing_count: Int }
 
-// A page is short, since it needs the whole history of each branch on it. It holds one at a time.
+// A page is short, since it searches the whole history of each branch on it.
 fn list_branches(
   user: SignedIn<Text>,
   request: Request,
@@ -67,13 +67,18 @@ fn list_branches(
     page = tx.page<Branch>(access.branches(), "name", paging.page())
 
     // Branches adopt mostly the same changes, so one search serves them all.
-    fixes = load_fixes(edit tx, load_causes(edit tx, page.items.map(branch => branch.id.value)))
+    ids = page.items.map(branch => branch.id.value)
+    fixes = load_fixes(edit tx, load_causes(edit tx, ids))
     withdrawals = load_withdrawals(edit tx, request, fixes)
+    steps = load_steps(edit tx, ids, fixes)
     var items = List<Summary>()
     for branch in page.items {
-      steps = load_steps(edit tx, branch.id.value)
-      missing_count =
-        request.compute(() => repairs.missing(Standing.after(steps), fixes, withdrawals).size)
+      missing_count = request.compute(() => {
+        // A long history has most of its repairs already. Those only bear on the order of a list.
+        standing = standing_of(branch.id.value, steps)
+        repairs.missing(standing, fixes.filter(fix => standing.lacks(fix.repair)), withdrawals).size
+      })
+
       items.push(Summary { name: branch.name, keeper: branch.keeper, missing_count })
     }
 
@@ -112,26 +117,52 @@ fn report_on_flagged(
   })
 }
 
-fn load_steps(edit tx: Tx, branch: Int) -> List<Step> {
-  tx.all<Step>("""
-    select applied.patch, patch.base, patch.is_reversal
-    from {access.history(branch)} join {access.patches()} on patch.id = applied.patch
-    order by applied.position
+data LastStep is Row { branch: Int, step: Step }
+
+// All that a report needs of `entries`, however many there are: each branch's last step on each
+// base that `fixes` name. No two of a branch's steps share a base, so their order doesn't matter.
+fn last_steps(edit tx: Tx, entries: sql.Rows<Applied>, fixes: [Fix]) -> sql.Rows<LastStep> {
+  // Postgres only hashes the bases if it plans with them in hand. Otherwise it may compare every
+  // patch with each of them.
+  _ = tx.one<Text>("select set_config('plan_cache_mode', 'force_custom_plan', true)")
+  bases = Set.of(fixes.flat_map(fix => [fix.repair.base, fix.cause.base])).into_list()
+  """
+    select distinct on (applied.branch, patch.base)
+      applied.branch, applied.patch, patch.base, patch.is_reversal
+    from {entries} join {access.patches()} on patch.id = applied.patch
+    where patch.base = any({bases})
+    order by applied.branch, patch.base, applied.position desc
+    """
+}
+
+data SharedStep is Row { step: Step, branches: List<Int> }
+
+// Loads these branches' last steps. One that several of them took is loaded once.
+fn load_steps(edit tx: Tx, branch_ids: [Int], fixes: [Fix]) -> List<SharedStep> {
+  steps = last_steps(edit tx, access.histories().where("branch = any({branch_ids})"), fixes)
+  tx.all<SharedStep>("""
+    select patch, base, is_reversal, array_agg(branch) as branches
+    from {steps} last group by patch, base, is_reversal
     """)
+}
+
+fn standing_of(branch: Int, steps: [SharedStep]) -> Standing {
+  Standing.after(steps.filter_map(shared => if shared.branches.has(branch) {
+    shared.step
+  } else {
+    none
+  }))
 }
 
 data BranchStep is Row { branch: Text, step: Step }
 
-// Loads every branch's steps that make or undo a change which `fixes` name.
+// Loads every branch's last steps.
 fn load_steps_near(edit tx: Tx, fixes: [Fix]) -> List<BranchStep> {
-  bases = fixes.flat_map(fix => [fix.repair.base, fix.cause.base])
+  steps = last_steps(edit tx, access.histories(), fixes)
   tx.all<BranchStep>("""
-    select branch.name as branch, applied.patch, patch.base, patch.is_reversal
-    from {access.patches()}
-    join {access.histories()} on applied.patch = patch.id
-    join {access.branches()} on branch.id = applied.branch
-    where patch.base = any({bases})
-    order by branch.name, applied.position
+    select branch.name as branch, last.patch, last.base, last.is_reversal
+    from {steps} last join {access.branches()} on branch.id = last.branch
+    order by branch.name
     """)
 }
 
