@@ -207,6 +207,86 @@ test "a history keeps its order, and its keeper can correct it" {
   })
 }
 
+// Reads every page of a history.
+fn entries_of(branch: Str) -> List<Entry> {
+  var entries = List<Entry>(), query: Text = ""
+  loop {
+    page = json.decode<EntryPage>(admin().get("/branches/{branch}/applied{query}").body)
+    entries.extend(page.items)
+    query = "?after={page.next else return entries}"
+  }
+}
+
+data Entry is Json { id: Int, patch: Text }
+data EntryPage is Json { items: List<Entry>, next: Text? }
+data Added is Json { entries: List<Int> }
+
+// A call's work is measured by the rows that it writes, which carry the id of its transaction.
+fn entries_last_written(branch: Str) -> Int {
+  model.number(
+    texts_of("""
+      select count(*) from applied join branch on branch.id = applied.branch
+      where branch.name = {branch} and applied.xmin = branch.xmin
+      """)[0]
+  )
+}
+
+type Habit = same_entry | newest_entry | middle_of_last_batch | anywhere
+
+test "wherever entries are added, and however often, few others are touched, and all keep their order" {
+  set_time_limit(5m)
+  habit = each(Habit.all)
+  var rng = random.new(Int(habit)), expected = List<Entry>(), target = 1
+  with_branches("a, b", ann => {
+    for round in 0..90 {
+      // The first 7,000 go at the end, as do a few more. Long runs of small batches use up any gap.
+      at = if round < 7 or round % 20 == 0 { expected.size } else { target }
+      size = if round < 7 or (round > 45 and rng.below(3) == 0) { 1000 } else { 1 + rng.below(2) }
+      patches = List.filled_by(size, _ => if rng.below(2) == 0 { "a" } else { "b" })
+      reply = apply(ann, "old", patches.join(" "), before: expected.get(at)?.id)
+      added = json.decode<Added>(reply.body).entries
+      expect added.size == size and size <= entries_last_written("old") <= size + 5000
+
+      rest = expected.split_off(at)
+      for i, id in added { expected.push(Entry { id, patch: patches[i] }) }
+      expected.append(rest)
+      if at == target {
+        target = match habit {
+          :same_entry => at + size
+          :newest_entry => at
+          :middle_of_last_batch => at + size / 2
+          :anywhere => rng.below(expected.size)
+        }
+      }
+
+      if round % 10 == 9 {
+        expect ann.delete("/branches/old/applied/{expected.remove(target).id}").status() == 204
+        expect entries_of("old") == expected
+      }
+    }
+  })
+}
+
+test "a report goes by the order of a history, wherever its entries were added" {
+  set_time_limit(5m)
+  var rng = random.new(each(0..4)), expected = List<Entry>()
+  with_branches("k, kr undoes k, kf fixes k, other", ann => {
+    // All of the entries are added before this one, so they pile up in one place.
+    end = apply(ann, "old", "other").int_at("entries.0")
+    for round in 0..24 {
+      patch = if rng.below(2) == 0 { "k" } else { "kr" }
+      at = max(expected.size - rng.below(3), 0)
+      batch = patch + if round % 2 == 0 { " other".repeat(999) } else { "" }
+      id = apply(ann, "old", batch, before: expected.get(at)?.id else end).int_at("entries.0")
+      expected.insert(at, Entry { id, patch })
+
+      is_in = expected[expected.size - 1].patch == "k"
+      expect missing_from("old") == if is_in { "kf" } else { "" }
+      expect affected_by("k") == if is_in { "old" } else { "" }
+    }
+  })
+}
+
 test "a batch with an unknown patch or entry records nothing" {
   with_branches("a", ann => {
     elsewhere = apply(ann, "new", "a").int_at("entries.0")
