@@ -50,6 +50,7 @@
   patch with two sources that disagree, so retract that patch's second link first.
 - A patch is never deleted, and its subject doesn't change.
 - A branch has only what its history lists. Nothing is inherited from the release that it forked from.
+- An unknown patch or entry gets its 422 even if the history is full.
 - A history may list a patch more than once, and may list a reversal without the patch that it undoes.
 - For each patch, the last thing that a branch applied decides: the patch or a copy puts it in, and
   so does a reversal of its reversal, even alone. Separate reversals of one patch count as copies.

@@ -12,6 +12,7 @@ import ./access
 import ./branches
 import ./names { BranchName, PatchId }
 import ./patches
+import ./spots { Spot }
 
 pub fn add_routes(edit router: http.Router<Text>) {
   router.change("POST /branches/:name/applied", add_entries)
@@ -41,25 +42,36 @@ fn add_entries(
     fail patches.unknown_patch("patches[{at}]")
   }
 
-  start = make_room(edit tx, user, branch.id.value, ids.size, new.before)
+  free = make_room(edit tx, user, branch.id.value, ids.size, new.before)
   history = access.kept_history(user, branch.id.value)
   _ = tx.insert_all(history, List.filled_by(ids.size, at => Slot {
-    position: start + at,
+    spot: free[at],
     patch: ids[at],
   }))
 
-  entries = tx.all<Int>(
-    "select id from {history} where position >= {start} order by position limit {ids.size}"
-  )
+  // They're all in one part of one position, or else each has a position of its own.
+  (first, last) = (free[0], free[ids.size - 1])
+  entries = tx.all<Int>("""
+    select id from {history}
+    where position = any({free.map(spot => spot.position)}) and part = {first.part}
+      and place between {first.place} and {last.place}
+    order by position, place
+    """)
 
   Created(Added { entries })
 }
 
-data Slot is Row { position: Int, patch: Text }
+data Slot is Row { spot: Spot, patch: Text }
 
-// Frees `count` positions in a row, and returns the first. Each call updates the branch's row, so
-// two that come at once take turns.
-fn make_room(edit tx: Tx, user: MaybeStaff<Text>, branch: Int, count: Int, before: Int?) -> Int {
+// Returns `count` free spots in a row. Each call updates the branch's row, so two that come at once
+// take turns.
+fn make_room(
+  edit tx: Tx,
+  user: MaybeStaff<Text>,
+  branch: Int,
+  count: Size,
+  before: Int?,
+) -> List<Spot> {
   end = row.required(tx.execute_one<Int>("""
     update {access.kept_branches(user)} set next_position = next_position + {count}
     where id = {branch} returning next_position
@@ -67,10 +79,11 @@ fn make_room(edit tx: Tx, user: MaybeStaff<Text>, branch: Int, count: Int, befor
 
   history = access.kept_history(user, branch)
   next = before.map(entry => {
-    tx.one<Int>("select position from {history} where id = {entry}") else fail error.with_field(
-      error.new(422, "The branch has no such entry.", code: "unknown_entry"),
-      "before",
-    )
+    tx.one<Spot>("select position, part, place from {history} where id = {entry}")
+      else fail error.with_field(
+        error.new(422, "The branch has no such entry.", code: "unknown_entry"),
+        "before",
+      )
   })
 
   // Every entry that was ever added has moved `end` on, so most histories needn't be counted.
@@ -79,13 +92,12 @@ fn make_room(edit tx: Tx, user: MaybeStaff<Text>, branch: Int, count: Int, befor
     fail error.conflict("A history holds at most {max_entries} entries.", code: "history_full")
   }
 
-  start = next else return end - count
-  tx.execute("update {history} set position = position + {count} where position >= {start}")
-  start
+  if next is some(spot) { return spots.before(edit tx, history, spot, count) }
+  List.filled_by(count, at => Spot { position: end - count + at })
 }
 
-data Entry is Row { id: Int, patch: Text, position: Int = 0 }
-Entry is Json { skip position }
+data Entry is Row { id: Int, patch: Text, spot: Spot = Spot { position: 0 } }
+Entry is Json { skip spot }
 
 fn list_entries(
   _: SignedIn<Text>,
@@ -94,7 +106,7 @@ fn list_entries(
   paging: owned.Wanted<1000>,
 ) -> Page<Entry> {
   branch = branches.find(edit tx, name)
-  tx.page<Entry>(access.history(branch.id.value), "position", paging.page())
+  tx.page<Entry>(access.history(branch.id.value), "position, part, place", paging.page())
 }
 
 // This corrects a mistake in the record. To undo a patch, apply its reversal.

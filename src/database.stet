@@ -77,5 +77,25 @@ pub Migrations is db.Schema {
         create index applied_by_patch on applied (patch)
         """,
     ),
+    // Entries may now share a position, as spots.stet explains. An earlier build would misorder
+    // them.
+    db.step(
+      "add_applied_spot",
+      "alter table applied add part bytea not null default '', add place bigint not null default 0",
+    ),
+    db.step(
+      "index_applied_by_spot",
+      """
+        create unique index concurrently if not exists applied_by_spot
+          on applied (branch, position, part, place)
+        """,
+    ),
+    db.step(
+      "share_applied_position",
+      """
+        alter table applied add constraint applied_by_spot unique using index applied_by_spot deferrable,
+          drop constraint applied_branch_position_key
+        """,
+    ).block_rollback(),
   ]
 }

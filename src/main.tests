@@ -287,6 +287,22 @@ test "a report goes by the order of a history, wherever its entries were added" 
   })
 }
 
+const stored_history: Sql = """
+  insert into patch (id, subject, base, is_reversal, recorded_by)
+    values ('a', 'A', 'a', false, 1), ('b', 'B', 'b', false, 1), ('c', 'C', 'c', false, 1);
+  insert into branch (name, keeper, next_position) values ('old', 1, 4);
+  insert into applied (branch, position, patch) values (1, 3, 'c'), (1, 0, 'a'), (1, 1, 'b')
+  """
+
+test "a history that was stored before entries could share a position keeps its order and ids" {
+  test_db.run(main, database.Migrations.steps[..8], inserts: [stored_history], () => {
+    expect entries_of("old").map(entry => entry.id) == [2, 3, 1] and history_of("old") == "a b c"
+    expect apply(admin(), "old", "c a", before: 3).status() == 201
+    expect apply(admin(), "old", "b").status() == 201
+    expect history_of("old") == "a c a b c b"
+  })
+}
+
 test "a batch with an unknown patch or entry records nothing" {
   with_branches("a", ann => {
     elsewhere = apply(ann, "new", "a").int_at("entries.0")

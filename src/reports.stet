@@ -131,7 +131,7 @@ fn last_steps(edit tx: Tx, entries: sql.Rows<Applied>, fixes: [Fix]) -> sql.Rows
       applied.branch, applied.patch, patch.base, patch.is_reversal
     from {entries} join {access.patches()} on patch.id = applied.patch
     where patch.base = any({bases})
-    order by applied.branch, patch.base, applied.position desc
+    order by applied.branch, patch.base, position desc, part desc, place desc
     """
 }
 
@@ -147,11 +147,12 @@ fn load_steps(edit tx: Tx, branch_ids: [Int], fixes: [Fix]) -> List<SharedStep> 
 }
 
 fn standing_of(branch: Int, steps: [SharedStep]) -> Standing {
-  Standing.after(steps.filter_map(shared => if shared.branches.has(branch) {
-    shared.step
-  } else {
-    none
-  }))
+  var taken = List<Step>()
+  for shared in steps {
+    if shared.branches.has(branch) { taken.push(shared.step) }
+  }
+
+  Standing.after(taken)
 }
 
 data BranchStep is Row { branch: Text, step: Step }
