@@ -1,20 +1,10 @@
 # Notes
 
 ## Open questions
-- **Does a patch that undoes a reversal count as a reversal that's "recorded as fixing anything"?**
-  Here it doesn't, since it puts the original in. Say that r undoes b, rr undoes r and fixes r, and
-  rrr undoes rr. Until r or rrr is recorded as a fix, b is still listed, with both as its warning.
-- **Should a fix for a bug that my branch doesn't have move its repair up my list?** Here it may, if
-  the report comes across that fix, as when the branch once had the bug and undid it. So two reports
-  may order unrelated repairs differently. Rule 5 holds in both.
-- **Should a patch that's applied again with its bug mended count as a fix?** Here it can't: if x2
-  undoes a reversal of x, then "x2 fixes x" gets `fixes_itself`. So branches with x are only told if
-  the mended part is recorded as a patch of its own. Nor are they told where an earlier build stored
-  such a link, and nothing points those links out.
-- **Should a report be able to take in any number of fixes?** A history's length no longer counts
-  against a report's 1 GiB, but the fixes for its patches do, whether or not it has applied them.
-  With ids of 100 characters, about 250,000 fit. Past that its report gets 507, and with somewhat
-  more, so does its page of `GET /branches`. There's no quota on fixes.
+- **Should a report be able to take in any number of fixes?** A history's length doesn't count against
+  a report's 1 GiB, but the fixes for its patches do, even those that it has applied. With ids of 100
+  characters 200,000 fit, and not many more would. A page of `GET /branches` takes in the fixes for
+  all ten of its branches, so past that it gets 507 for everyone. Nothing limits how many are recorded.
 
 ## Rules that must always hold
 1. My branch is flagged only for a bug whose cause is in effect on it. Any other repair on my list
@@ -49,6 +39,7 @@
 - A link belongs to whoever first recorded it. Retracting it is refused if that would leave some
   patch with two sources that disagree, so retract that patch's second link first.
 - A patch is never deleted, and its subject doesn't change.
+- There's no quota but a history's limit, and a patch's affected branches come in one reply.
 - A branch has only what its history lists. Nothing is inherited from the release that it forked from.
 - An unknown patch or entry gets its 422 even if the history is full.
 - A history may list a patch more than once, and may list a reversal without the patch that it undoes.
@@ -57,10 +48,13 @@
 - Any patch in effect can be a cause, whether or not it's a fix itself, and so can a reversal.
 - A reversal is a repair only if it's recorded as a fix, and is missing only where its target is in
   effect. So a list never says to apply a patch and then undo it.
+- A patch that undoes a reversal doesn't start a withdrawal, even if it's recorded as a fix.
 - A patch with several sources, such as one that copies a patch and undoes its reversal, continues
   the longest of their chains of `undoes` links.
 - Repairs come in the order that their fixing patches were recorded, except that each moves ahead of
   whatever fixes it, even a repair that the branch has. A withdrawn repair decides nothing about it.
+  A fix for a bug that the branch no longer has may, so two reports may order unrelated repairs
+  differently.
 - Changes may fix each other in a circle by way of their copies, as when a copy of a patch fixes that
   patch's own fix. Rule 5 can't hold around a circle whose repairs are all missing, but each still
   comes after a reason for it. The rule holds for every other pair on the list.

@@ -582,6 +582,17 @@ test "a fix that puts a patch back doesn't let a later reversal withdraw it" {
   })
 }
 
+test "the mended part of a reapplied patch is recorded as a patch of its own" {
+  with_branches("m, mr undoes m, mr fixes m, m2 undoes mr", ann => {
+    expect refusal(ann.put(link_path("m2 fixes m"), "")) == "409 fixes_itself"
+    record(ann, "m2.1 fixes m")
+    _ = apply(ann, "old", "m")
+    _ = apply(ann, "new", "m mr m2 m2.1")
+    expect missing_from("old") == "m2.1" and column(report("old"), "withdrawn", "patch") == "mr"
+    expect missing_from("new") == ""
+  })
+}
+
 // ## Fixes for a patch that the list undoes
 
 test "a fix comes before the reversal of the patch that it fixes" {
