@@ -64,7 +64,7 @@ fn part_between(low: [u8], high: [u8]) -> List<u8> {
 
   // While the digits so far are those of `high`, the next one mustn't pass it.
   var part = List<u8>(), is_at_high = not high.is_empty()
-  spec var parting = 0
+  spec var parting = 0  // where the two first differ
   loop {
     invariant every at, digit in part { digit == (low.get(at) else 0) }
     invariant if is_at_high {
@@ -79,21 +79,11 @@ fn part_between(low: [u8], high: [u8]) -> List<u8> {
     at = part.size
     least = Int(low.get(at) else 0)
     most = if is_at_high { Int(high[at]) } else { 256 }
-    spec shared = min(at, low.size)
-    prove low[..shared] == part[..shared]
     spec parting = if is_at_high { at } else { parting }
-    proof if is_at_high { less_past(low, high, shared) }
+    proof if is_at_high { less_past(low, high, min(at, low.size)) }
 
     part.push(u8((least + most) / 2))
-    if most - least > 1 {
-      prove low[..shared] == part[..shared]
-      proof less_past(low, part, shared)
-      proof if not high.is_empty() { less_past(part, high, parting) }
-      return part
-    }
-
-    proof if least == most and at < low.size { less_past(low, high, at + 1) }
-
+    if most - least > 1 { return part }
     is_at_high = least == most
   }
 }
