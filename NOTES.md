@@ -1,10 +1,8 @@
 # Notes
 
 ## Open questions
-- **Should a report be able to take in any number of fixes?** A history's length doesn't count against
-  a report's 1 GiB, but the fixes for its patches do, even those that it has applied. With ids of 100
-  characters 200,000 fit, and not many more would. A page of `GET /branches` takes in the fixes for
-  all ten of its branches, so past that it gets 507 for everyone. Nothing limits how many are recorded.
+- **Should a hash fit a patch that was recorded by hand with capitals in its id?** Today only ids of 40
+  lower-case hex digits fit. Otherwise such a patch would make every tag for its commit ambiguous.
 
 ## Rules that must always hold
 1. My branch is flagged only for a bug whose cause is in effect on it. Any other repair on my list
@@ -25,9 +23,13 @@
     records leave no other order.
 12. No history grows past the limit, and the length of one within it never stops anyone from listing
     branches.
+13. No tag is lost: each has become a link, or is listed as unlinked with its reason.
+14. Unless tags contradict each other or the records, or a hash fits two patches, I get the same links
+    however the commits are ordered, split into calls, repeated or raced.
 
 ## Other rules
-- A link has to name recorded patches. Ids are compared exactly, so a short hash isn't the long one.
+- A link has to name recorded patches. Outside a tag, ids are compared exactly, so a short hash isn't
+  the long one.
 - A link that names one copy counts for all copies, for fixing and for withdrawing. So a fix for one
   botched backport is offered to every branch that has the change. Its reason shows which it names.
 - One patch can't copy or undo several different changes, as a squashed backport does, and the second
@@ -63,3 +65,14 @@
   patch's affected branches, only the repairs and reasons in that report count.
 - Rules 5 and 11 may go in a circle together, as when a repair fixes both a patch and its reversal.
   Rule 11 then gives way, for just the pairs on that circle. Only listed repairs make such a circle.
+- A report with too many fixes for its memory gets 507. The fixes that a branch has applied count too.
+- If a call has one id twice, the first message gives the subject, and the tags of both are read.
+- A tag that's repeated in a commit counts once toward a call's 5,000.
+- A message's lines end with LF or CR LF. A tab isn't a space, and a letter or digit of any script
+  straight after a hash spoils the tag.
+- When a patch is recorded, the links in its own `POST /patches` come first, then the tags that were
+  waiting for it, oldest first, and then the tags in its own `POST /commits`.
+- A tag's `why` is from when it was last tried. Besides when its commit is sent again, it's tried when
+  a patch that fits is recorded, and when a new link, even one made by hand, alters the change that
+  either of its ends makes. Retracting a link tries no tags.
+- A hash of another length is another tag, so it can make a link again that was retracted.
