@@ -1,5 +1,5 @@
 // What the tests of the routes share.
-import json
+import json { Json }
 import server/scenarios { Reply, TestClient, as_user }
 
 pub const admin_token: Str = "the admin's token for tests"
@@ -43,6 +43,21 @@ pub fn apply(keeper: TestClient, branch: Str, ids: Str, before: Int? = none) -> 
   var body = json.object().put("patches", ids.words().map(id => "{id}"))
   if before is some(entry) { body = body.int("before", entry) }
   keeper.post("/branches/{branch}/applied", body.finish())
+}
+
+// Writes out each "a*12" as twelve of that digit.
+pub fn spelled(text: Str) -> Text {
+  (before, after) = text.cut('*')
+  rest = after else return text
+  end = rest.skip(0, ascii_set("0123456789"))
+  count = rest[..end].to_int() else panic("a count follows each star")
+  before + before.last_bytes(1).repeat(count - 1) + spelled(rest[end..])
+}
+
+pub data Commit is Json { id: Text, message: Text }
+
+pub fn post_commits(client: TestClient, commits: [Commit]) -> Reply {
+  client.post("/commits", json.object().put("commits", commits).finish())
 }
 
 // Joins one field of each item of a reply's list, with spaces.

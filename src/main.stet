@@ -12,6 +12,7 @@ import ./access { Role }
 import ./accounts
 import ./applied
 import ./branches
+import ./commits
 import ./database
 import ./patches
 import ./reports
@@ -19,6 +20,7 @@ import ./reports
 fn add_routes(edit router: http.Router<Text>) {
   accounts.add_routes(edit router)
   patches.add_routes(edit router)
+  commits.add_routes(edit router)
   branches.add_routes(edit router)
   applied.add_routes(edit router)
   reports.add_routes(edit router)

@@ -9,8 +9,8 @@ import server/db { Schema }
 import server/scenarios { Reply, TestClient, anonymous, kill, start }
 import server/test_db
 import ./helpers {
-  add_member, admin, admin_token, apply, column, link_path, post_branch, post_patch, record,
-  refusal,
+  Commit, add_member, admin, admin_token, apply, column, link_path, post_branch, post_commits,
+  post_patch, record, refusal, spelled,
 }
 import ./drawn { patch_count }
 import ./model { Model, Write }
@@ -659,6 +659,45 @@ test "a change that was stored as its own fix takes no new link until that's ret
   })
 }
 
+// ## Commits
+
+// Commit "a" has the id "a*40".
+fn commit(digit: Str, lines: [Str] = []) -> Commit {
+  Commit { id: digit.repeat(40), message: spelled("About {digit}\n\n{lines.join("\n")}") }
+}
+
+fn patch_of(digit: Str) -> Reply { admin().get("/patches/{digit.repeat(40)}") }
+
+test "each new commit becomes a patch, in order, and a recorded one keeps its subject" {
+  with_server(() => {
+    ann = add_member("ann")
+    record(ann, spelled("b*40"))
+    (b, c) = (commit("b"), commit("c"))
+    log = [c, b, Commit { ..commit("5"), message: "" }, Commit { ..c, message: "Again" }]
+    expect post_commits(ann, log).int_at("recorded") == 2
+    expect post_commits(ann, log).int_at("recorded") == 0
+    expect texts_of("select subject from patch order by number")
+      == [spelled("About b*40"), "About c", spelled("5*40")]
+  })
+}
+
+test "a call with a bad id, or with too few or too many commits, records nothing" {
+  with_server(() => {
+    for id in ["7*12", "A*40", "7*41"] {
+      log = [commit("6"), Commit { id: spelled(id), message: "S" }]
+      expect post_commits(admin(), log).status() == 400
+    }
+
+    for size in [0, 1001] {
+      expect post_commits(admin(), List.filled(size, commit("6"))).status() == 400
+    }
+
+    expect post_commits(anonymous(), [commit("6")]).status() == 401
+    expect patch_of("6").status() == 404
+    expect post_commits(admin(), List.filled(1000, commit("6"))).int_at("recorded") == 1
+  })
+}
+
 // ## The whole server
 
 // Records the numbered patches, and then their links.
@@ -882,6 +921,8 @@ fn set_up_keeper(name: Str) -> Customer {
     _ = keeper.delete(link_path(sentence))
     record(keeper, sentence)
   }
+
+  _ = post_commits(keeper, [Commit { id: id.zero_pad(40), message: "About {name}" }])
 
   Customer {
     people: [keeper, other],

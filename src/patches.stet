@@ -57,6 +57,18 @@ fn add_patch(user: MaybeStaff<Text>, edit tx: Tx, new: NewPatch) -> Created<Adde
   Created(added)
 }
 
+// Takes ids with their subjects, and records those that are new, in order. Returns their ids.
+pub fn add_new(edit tx: Tx, user: MaybeStaff<Text>, subjects: Map<Text, Text>) -> List<Text> {
+  tx.execute_all<Text>("""
+    insert into {access.writable_patches()} (id, subject, base, is_reversal, recorded_by)
+    select id, subject, id, false, {access.account_id(user.caller)}
+    from unnest({subjects.keys()}::text[], {subjects.values()}::text[])
+      with ordinality as given (id, subject, place)
+    order by place
+    on conflict (id) do nothing returning id
+    """)
+}
+
 // Each comes with the field that gave it.
 fn NewPatch.links(self) -> List<(Text, Link)> {
   var found = List<(Text, Link)>()
