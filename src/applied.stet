@@ -42,12 +42,8 @@ fn add_entries(
     fail patches.unknown_patch("patches[{at}]")
   }
 
-  free = make_room(edit tx, user, branch.id.value, ids.size, new.before)
+  free = insert(edit tx, user, branch.id.value, ids, new.before)
   history = access.kept_history(user, branch.id.value)
-  _ = tx.insert_all(history, List.filled_by(ids.size, at => Slot {
-    spot: free[at],
-    patch: ids[at],
-  }))
 
   // They're all in one part of one position, or else each has a position of its own.
   (first, last) = (free[0], free[ids.size - 1])
@@ -61,7 +57,32 @@ fn add_entries(
   Created(Added { entries })
 }
 
+// Adds each of these patches that the history doesn't list yet, at its end. Returns how many.
+pub fn add_new(edit tx: Tx, user: MaybeStaff<Text>, branch: Int, ids: [Text]) -> Int {
+  listed = Set.of(
+    tx.all<Text>("select distinct patch from {access.history(branch)} where patch = any({ids})")
+  )
+
+  new = ids.filter(id => not listed.has(id))
+  if new.is_empty() { return 0 }
+  insert(edit tx, user, branch, new, before: none).size
+}
+
 data Slot is Row { spot: Spot, patch: Text }
+
+// Returns the spots that the patches were given.
+fn insert(
+  edit tx: Tx,
+  user: MaybeStaff<Text>,
+  branch: Int,
+  ids: [Text],
+  before: Int?,
+) -> List<Spot> {
+  free = make_room(edit tx, user, branch, ids.size, before)
+  slots = List.filled_by(ids.size, at => Slot { spot: free[at], patch: ids[at] })
+  _ = tx.insert_all(access.kept_history(user, branch), slots)
+  free
+}
 
 // Returns `count` free spots in a row. Each call updates the branch's row, so two that come at once
 // take turns.

@@ -1,10 +1,13 @@
 // Contributors send their git logs, and each commit becomes a patch.
+import error
 import json { Json }
 import server/db { Tx }
 import server/http { MaybeStaff }
 import server/verbs { Verbs }
+import ./applied
+import ./branches
 import ./messages
-import ./names { CommitId }
+import ./names { BranchName, CommitId }
 import ./patches
 
 pub fn add_routes(edit router: http.Router<Text>) {
@@ -17,8 +20,8 @@ data Commit is Json { id: CommitId, message: Text }
 type Commits = List<Commit> where 1 <= it.size <= 1000
 
 // The commits are oldest first.
-data Log is Json { commits: Commits }
-data Imported is Json { recorded: Int }
+data Log is Json { commits: Commits, branch: BranchName? = none }
+data Imported is Json { recorded: Int, applied: Int }
 
 fn add_commits(user: MaybeStaff<Text>, edit tx: Tx, log: Log) -> Imported {
   var subjects = Map<Text, Text>()
@@ -26,6 +29,21 @@ fn add_commits(user: MaybeStaff<Text>, edit tx: Tx, log: Log) -> Imported {
     _ = subjects.get_or_insert(commit.id, messages.subject_of(commit.message) else commit.id)
   }
 
+  ids = subjects.keys()
+  branch = log.branch.map(name => find_branch(edit tx, user, name))
   recorded = patches.add_new(edit tx, user, subjects)
-  Imported { recorded: recorded.size }
+  entries = if branch is some(id) { applied.add_new(edit tx, user, id, ids) } else { 0 }
+  Imported { recorded: recorded.size, applied: entries }
+}
+
+// The name comes from the body, so an unknown one isn't a 404.
+fn find_branch(edit tx: Tx, user: MaybeStaff<Text>, name: Str) -> Int {
+  branch = branches.find_kept(edit tx, user, name) catch error.Error { status: 404, .. } {
+    fail error.with_field(
+      error.new(422, "There's no such branch.", code: "unknown_branch"),
+      "branch",
+    )
+  }
+
+  branch.id.value
 }

@@ -56,8 +56,10 @@ pub fn spelled(text: Str) -> Text {
 
 pub data Commit is Json { id: Text, message: Text }
 
-pub fn post_commits(client: TestClient, commits: [Commit]) -> Reply {
-  client.post("/commits", json.object().put("commits", commits).finish())
+pub fn post_commits(client: TestClient, commits: [Commit], branch: Str? = none) -> Reply {
+  var body = json.object().put("commits", commits)
+  if branch is some(name) { body = body.text("branch", name) }
+  client.post("/commits", body.finish())
 }
 
 // Joins one field of each item of a reply's list, with spaces.

@@ -698,6 +698,43 @@ test "a call with a bad id, or with too few or too many commits, records nothing
   })
 }
 
+// Such as "3 recorded, 0 applied".
+fn counts(reply: Reply) -> Text {
+  "{reply.int_at("recorded")} recorded, {reply.int_at("applied")} applied"
+}
+
+test "a branch gets the commits that its history doesn't list, once each and in order" {
+  with_branches(spelled("a*40, b*40"), ann => {
+    _ = apply(ann, "old", spelled("b*40"))
+    log = ["c", "b", "a", "c"].map(digit => commit(digit))
+    expect counts(post_commits(ann, log, "old")) == "1 recorded, 2 applied"
+    expect counts(post_commits(ann, log, "old")) == "0 recorded, 0 applied"
+    expect history_of("old") == spelled("b*40 c*40 a*40") and history_of("new") == ""
+    expect counts(post_commits(admin(), log, "new")) == "0 recorded, 3 applied"
+  })
+}
+
+test "commits for an unknown branch, or for someone else's, aren't recorded" {
+  with_branches("a", ann => {
+    expect post_commits(add_member("bo"), [commit("8")], "old").status() == 403
+    reply = post_commits(ann, [commit("8")], "typo")
+    expect refusal(reply) == "422 unknown_branch" and reply.text_at("field") == "branch"
+    expect patch_of("8").status() == 404 and history_of("old") == ""
+  })
+}
+
+test "a log that's sent twice at once is recorded and applied once" {
+  with_branches("a", ann => {
+    (clients, log) = ([ann, admin()], [commit("1"), commit("2")])
+    answers = simulate(only: [], () => {
+      tasks.map_index(2, i => counts(post_commits(clients[i], log, "old")))
+    })
+
+    expect answers.sorted() == ["0 recorded, 0 applied", "2 recorded, 2 applied"]
+    expect history_of("old") == spelled("1*40 2*40")
+  })
+}
+
 // ## The whole server
 
 // Records the numbered patches, and then their links.
@@ -922,7 +959,7 @@ fn set_up_keeper(name: Str) -> Customer {
     record(keeper, sentence)
   }
 
-  _ = post_commits(keeper, [Commit { id: id.zero_pad(40), message: "About {name}" }])
+  _ = post_commits(keeper, [Commit { id: id.zero_pad(40), message: "About {name}" }], name)
 
   Customer {
     people: [keeper, other],

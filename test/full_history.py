@@ -28,6 +28,12 @@ def add(count, **where):
     return f"{status} {reply['code']}" if status == 409 else str(status)
 
 
+def add_commits(digits):
+    commits = [{"id": digit * 40, "message": "S"} for digit in digits]
+    status, reply = send("POST", "/commits", {"commits": commits, "branch": "nightly"})
+    return status, reply["applied" if status == 200 else "code"]
+
+
 def first_entry():
     return call("GET", f"{ENTRIES}?limit=1")["items"][0]["id"]
 
@@ -53,6 +59,14 @@ with running(), ThreadPoolExecutor(8) as pool:
         remove_one()
         assert add(1) == "201" and length() == LIMIT
         call("POST", "/branches/other/applied", {"patches": ids[1:]}, 201)
+
+    with timed("send commits for the last place"):
+        remove_one()
+        assert add_commits("89") == (409, "history_full") and length() == LIMIT - 1
+        for digit in "89":
+            call("GET", f"/patches/{digit * 40}", expect=404)
+        assert add_commits("88") == (200, 1) and length() == LIMIT
+        assert add_commits("8") == (200, 0)
 
     with timed("report on the full history"):
         report = call("GET", "/branches/nightly/missing")
