@@ -88,9 +88,13 @@ pub fn more_fixes(edit rng: Rng, count: Int) -> List<Write> {
   }))
 }
 
+pub fn any_link(edit rng: Rng, count: Int) -> Link {
+  Link { patch: rng.below(count), kind: Kind.all[rng.below(3)], target: rng.below(count) }
+}
+
 fn any_write(edit rng: Rng, records: Model) -> Write {
   count = records.patch_count
-  link = Link { patch: rng.below(count), kind: Kind.all[rng.below(3)], target: rng.below(count) }
+  link = any_link(edit rng, count)
   match rng.below(10) {
     0 | 1 => :retract(rng.choice(records.links) else link)
     2 if count < patch_count => {

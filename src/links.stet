@@ -6,9 +6,9 @@ import json { Json }
 import sql { Row }
 import server/db { Tx }
 import server/http { MaybeStaff }
-import server/row
-import ./access
+import ./access { Links }
 import ./changes { Change, Derivation }
+import ./contradictions { Contradiction, Nearby }
 
 pub type Kind = fixes | copies | undoes
 pub Kind is Json
@@ -19,26 +19,42 @@ pub data Link is Row { patch: Text, kind: Kind, target: Text }
 
 // Both patches have to be recorded. A link that's already there is left as it is.
 pub fn add(edit tx: Tx, user: MaybeStaff<Text>, link: Link) {
-  if leads_to(edit tx, link.target, link.patch) {
-    fail error.conflict("A patch can't come after itself.", code: "circular")
+  owned = Owned { link, recorded_by: access.account_id(user.caller) }
+  found = add_each(edit tx, access.writable_links(user), [owned])
+  if found[0] is some(contradiction) { fail refusal(contradiction) }
+}
+
+fn refusal(contradiction: Contradiction) -> error.Error {
+  match contradiction {
+    :circular => error.conflict("A patch can't come after itself.", code: "circular")
+    :two_changes =>
+      error.conflict("That would have one patch make two different changes.", code: "two_changes")
+    :fixes_itself =>
+      error.conflict("A patch can't be both a copy of a change and its fix.", code: "fixes_itself")
+  }
+}
+
+data Owned is Row { link: Link, recorded_by: Int }
+
+// Adds these in order, apart from any that would contradict the records. Returns why each of those
+// was left out, and none for the others.
+fn add_each(
+  edit tx: Tx,
+  rows: sql.Writable<Links, sql.Everyone>,
+  new: [Owned],
+) -> List<Contradiction?> {
+  links = new.map(owned => owned.link)
+  found = contradictions.find(links, load_nearby(edit tx, links))
+  var accepted = List<Owned>(), derived = List<Link>()
+  for at, owned in new {
+    if found[at] is not none { continue }
+    accepted.push(owned)
+    if owned.link.kind != :fixes { derived.push(owned.link) }
   }
 
-  tx.execute("""
-    insert into {access.writable_links(user)} (patch, kind, target, recorded_by)
-    values ({link.patch}, {link.kind}, {link.target}, {access.account_id(user.caller)})
-    on conflict do nothing
-    """)
-
-  var touched: List<Text> = [link.patch]
-  if link.kind != :fixes { touched.append(store_changes(edit tx, link)) }
-
-  // Every branch with the bug would seem to have its repair, and would never be told.
-  if has_own_repair(edit tx, touched) {
-    fail error.conflict(
-      "A patch can't be both a copy of a change and its fix.",
-      code: "fixes_itself",
-    )
-  }
+  _ = tx.insert_all(rows, accepted, on_conflict: "do nothing")
+  if not derived.is_empty() { store_changes(edit tx, derived) }
+  found
 }
 
 pub fn retract(edit tx: Tx, user: MaybeStaff<Text>, link: Link) {
@@ -49,45 +65,86 @@ pub fn retract(edit tx: Tx, user: MaybeStaff<Text>, link: Link) {
     fail error.forbidden("Only whoever recorded a link, or staff, can retract it.")
   }
 
-  if link.kind != :fixes { _ = store_changes(edit tx, link) }
+  if link.kind != :fixes { store_changes(edit tx, [link]) }
 }
 
-// Whether links of any kind lead from `start` to `goal`, or they're the same patch.
-// `offset 0` makes each step a lookup by index. As a join, each step may scan the whole table.
-fn leads_to(edit tx: Tx, start: Str, goal: Str) -> Bool {
-  row.required(tx.one<Bool>("""
-    with recursive earlier (id) as (
-      select id from {access.patches()} where id = {start}
-      union
-      select next.target from earlier,
-        lateral (select target from {access.links()} where patch = earlier.id offset 0) next)
-    select exists (select from earlier where id = {goal})
-    """))
-}
-
-// Whether a change that any of these patches makes is recorded as fixing itself.
-fn has_own_repair(edit tx: Tx, ids: [Text]) -> Bool {
-  patches = access.patches()
-  row.required(tx.one<Bool>("""
-    select exists (
-      select from (select distinct base, is_reversal from {patches} where id = any({ids})) given
-      join {patches} fixer using (base, is_reversal)
-      join {access.links()} on link.patch = fixer.id and link.kind = 'fixes'
-      join {patches} fixed on fixed.id = link.target
-      where fixed.base = given.base and fixed.is_reversal = given.is_reversal)
-    """))
-}
+fn ends_of(links: [Link]) -> List<Text> { links.flat_map(link => [link.patch, link.target]) }
 
 data StoredChange is Row { id: Text, change: Change }
+data FixedChange is Row { repair: Change, cause: Text, cause_is_reversal: Bool }
 
-// Works out the changes afresh, for each patch that shares a base with an end of `link`. No copy or
-// reversal leads out of that group, so adding or retracting the link can't affect any other.
-// Returns the patches whose change is now a different one.
-fn store_changes(edit tx: Tx, link: Link) -> List<Text> {
+// In these statements, `offset 0` makes each step a lookup by index. As a join, each step may scan
+// the whole table.
+fn load_nearby(edit tx: Tx, new: [Link]) -> Nearby {
+  patches = access.patches()
+  stored = tx.all<StoredChange>("""
+    select id, base, is_reversal from {patches} where id = any({ends_of(new)})
+    union all
+    select id, base, is_reversal from {patches}
+    where base = any({new.filter(link => link.kind != :fixes).map(link => link.patch)})
+      and is_reversal
+    """)
+
+  fixes = tx.all<FixedChange>("""
+    select distinct fixer.base, fixer.is_reversal,
+      fixed.base as cause, fixed.is_reversal as cause_is_reversal
+    from {patches} fixer,
+      lateral (select * from {access.links()} where patch = fixer.id and kind = 'fixes' offset 0) fix,
+      lateral (select * from {patches} where id = fix.target offset 0) fixed
+    where fixer.base = any({stored.map(patch => patch.change.base)})
+    """)
+
+  Nearby {
+    changes: Map.of(stored, patch => (patch.id, patch.change)),
+    fixes: fixes.map(fix => {
+      (fix.repair, Change { base: fix.cause, is_reversal: fix.cause_is_reversal })
+    }),
+    paths: load_paths(edit tx, new),
+  }
+}
+
+// Every way from a new link's target to another's patch is both among the links that lead to those
+// patches, and among those that lead from those targets. Either lot may be a whole history, as a
+// log is sent from one end or from the other, so this looks for the smaller.
+fn load_paths(edit tx: Tx, new: [Link]) -> List<Link> {
+  links = access.links()
+  var most = 1000
+  loop {
+    later = tx.all<Link>("""
+      with recursive reached (id) as (
+        select unnest({new.map(link => link.patch)}::text[]) collate "C"
+        union
+        select next.patch from reached,
+          lateral (select patch from {links} where target = reached.id offset 0) next)
+      select next.* from reached,
+        lateral (select * from {links} where target = reached.id offset 0) next
+      limit {most}
+      """)
+
+    if later.size < most { return later }
+    earlier = tx.all<Link>("""
+      with recursive reached (id) as (
+        select unnest({new.map(link => link.target)}::text[]) collate "C"
+        union
+        select next.target from reached,
+          lateral (select target from {links} where patch = reached.id offset 0) next)
+      select next.* from reached,
+        lateral (select * from {links} where patch = reached.id offset 0) next
+      limit {most}
+      """)
+
+    if earlier.size < most { return earlier }
+    most *= 4
+  }
+}
+
+// Works out the changes afresh, for each patch that shares a base with an end of one of `links`. No
+// copy or reversal leads out of that group, so adding or retracting them can't affect any other.
+fn store_changes(edit tx: Tx, links: [Link]) {
   patches = access.patches()
   group = tx.all<StoredChange>("""
     select id, base, is_reversal from {patches}
-    where base in (select base from {patches} where id in ({link.patch}, {link.target}))
+    where base = any(array(select base from {patches} where id = any({ends_of(links)})))
     order by number
     """)
 
@@ -97,21 +154,17 @@ fn store_changes(edit tx: Tx, link: Link) -> List<Text> {
     where patch = any({ids}) and kind <> 'fixes'
     """)
 
-  resolved = changes.resolve(ids, derivations) catch _ {
-    fail error.conflict(
-      "That would have one patch make two different changes.",
-      code: "two_changes",
-    )
-  }
-
-  var moved = List<Text>()
+  resolved = changes.resolve(ids, derivations) catch _ { fail refusal(:two_changes) }
+  var moved = Map<Change, List<Text>>()
   for stored in group {
     change = resolved.get(stored.id) else panic("each patch is a base, or is derived from one")
-    if change != stored.change {
-      tx.save(access.writable_patches(), stored, StoredChange { id: stored.id, change })
-      moved.push(stored.id)
-    }
+    if change != stored.change { moved.get_or_insert(change, []).push(stored.id) }
   }
 
-  moved
+  for change, makers in moved {
+    tx.execute("""
+      update {access.writable_patches()} set base = {change.base}, is_reversal = {change.is_reversal}
+      where id = any({makers})
+      """)
+  }
 }

@@ -1,0 +1,142 @@
+// Finds which of some new links would contradict the records. Each is judged by what's stored, and
+// by those before it that were accepted, so thousands need no more statements than one does.
+import graph { Graph }
+import ./changes { Change }
+import ./links { Link }
+
+pub type Contradiction = circular | two_changes | fixes_itself
+
+// The part of the records that bears on the new links.
+pub data Nearby {
+  // The change of each end of a link, and of each reversal that a link may carry along.
+  changes: Map<Text, Change>,
+
+  // Each repair that shares a base with one of those, with the cause that it fixes.
+  fixes: List<(Change, Change)>,
+
+  // These include every way from one link's target to another's patch.
+  paths: List<Link>,
+}
+
+// Has an answer for each link, which is none if it's accepted.
+pub fn find(new: [Link], nearby: Nearby) -> List<Contradiction?> {
+  var order = Order.of(nearby.paths, new), effects = Effects.of(nearby.changes, nearby.fixes)
+  var found = List<Contradiction?>()
+  for link in new {
+    answer: Contradiction? = if order.is_circular(link) { :circular } else { effects.add(link) }
+    if answer is none { order.add(link) }
+    found.push(answer)
+  }
+
+  found
+}
+
+// A link may be compared with thousands of others, which is faster by number than by id.
+type Numbers = Map<Text, Int>
+
+fn number(edit numbers: Numbers, id: Str) -> Int { numbers.get_or_insert(id, numbers.size) }
+
+// ## Which patch comes after which
+
+type Order {
+  numbers: Numbers,
+  targets: List<List<Int>>,
+
+  // What the circles would be if every new link were accepted. No search needs to leave one.
+  circles: graph.Components,
+}
+
+fn Order.of(stored: [Link], new: [Link]) -> Order {
+  var numbers = Numbers(), edges = List<(Int, Int)>()
+  for link in stored + new {
+    edges.push((number(edit numbers, link.patch), number(edit numbers, link.target)))
+  }
+
+  whole = Graph.from_edges(numbers.size, edges) else panic("each end has a number")
+  var targets = List.filled(numbers.size, List<Int>())
+  for (patch, target) in edges[..stored.size] { targets[patch].push(target) }
+  Order { numbers, targets, circles: whole.strongly_connected_components() }
+}
+
+fn Order.add(edit self, link: Link) { @targets[@numbers[link.patch]].push(@numbers[link.target]) }
+
+// Whether links of any kind lead from its target to its patch, or they're the same.
+fn Order.is_circular(self, link: Link) -> Bool {
+  goal = @numbers[link.patch]
+  var to_visit: List<Int> = [@numbers[link.target]], is_seen = List.filled(@targets.size, false)
+  while to_visit.pop() is some(patch) {
+    if patch == goal { return true }
+    if is_seen[patch] or @circles.labels[patch] != @circles.labels[goal] { continue }
+    is_seen[patch] = true
+    to_visit.extend(@targets[patch])
+  }
+
+  false
+}
+
+// ## Which change each patch makes
+
+// A change whose base goes by its number.
+data Effect { base: Int, is_reversal: Bool }
+
+fn Effect.of(change: Change, edit numbers: Numbers) -> Effect {
+  Effect { base: number(edit numbers, change.base), is_reversal: change.is_reversal }
+}
+
+fn Effect.opposite(self) -> Effect { Effect { base: @base, is_reversal: not @is_reversal } }
+
+// What this becomes once every patch that made `from` makes `to`.
+fn Effect.carried(self, from: Effect, to: Effect) -> Effect {
+  if self == from { to } else if self == from.opposite() { to.opposite() } else { self }
+}
+
+// `made` has each patch's effect, at that patch's number.
+type Effects { numbers: Numbers, made: List<Effect>, fixes: List<(Effect, Effect)> }
+
+fn Effects.of(changes: Map<Text, Change>, fixes: [(Change, Change)]) -> Effects {
+  var numbers = Numbers(), made = List<Effect>(), pairs = List<(Effect, Effect)>()
+  for id, _ in changes { _ = number(edit numbers, id) }
+  for _, change in changes { made.push(Effect.of(change, edit numbers)) }
+  for (repair, cause) in fixes {
+    pairs.push((Effect.of(repair, edit numbers), Effect.of(cause, edit numbers)))
+  }
+
+  Effects { numbers, made, fixes: pairs }
+}
+
+// Takes a link that isn't circular.
+fn Effects.add(edit self, link: Link) -> Contradiction? {
+  (patch, target) = (@numbers[link.patch], @numbers[link.target])
+  match link.kind {
+    :fixes => @add_fix(@made[patch], @made[target])
+    :copies => @derive(patch, @made[target])
+    :undoes => @derive(patch, @made[target].opposite())
+  }
+}
+
+// If a change were its own fix, every branch with the bug would seem to have its repair, and would
+// never be told. One that an earlier build left like that takes no new link.
+fn Effects.add_fix(edit self, repair: Effect, cause: Effect) -> Contradiction? {
+  if repair == cause or @fixes.has((repair, repair)) { return :fixes_itself }
+  @fixes.push((repair, cause))
+  none
+}
+
+// Has `patch` make the effect `to`. Only a base can take on another effect, and it carries along
+// all that's derived from it.
+fn Effects.derive(edit self, patch: Int, to: Effect) -> Contradiction? {
+  from = @made[patch]
+  if from != to and from.base != patch { return :two_changes }
+
+  carries_reversal = from != to and @made.has(from.opposite())
+  is_own_fix = @fixes.any(((repair, cause)) => {
+    after = repair.carried(from, to)
+    after == cause.carried(from, to)
+      and (repair != cause or after == to or (carries_reversal and after == to.opposite()))
+  })
+
+  if is_own_fix { return :fixes_itself }
+  @made = @made.map(effect => effect.carried(from, to))
+  @fixes = @fixes.map(((repair, cause)) => (repair.carried(from, to), cause.carried(from, to)))
+  none
+}
