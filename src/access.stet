@@ -88,6 +88,20 @@ pub fn writable_links(user: MaybeStaff<Text>) -> sql.Writable<Links, sql.Everyon
   Links.rows().restrict_to("recorded_by = {account_id(user.caller)}")
 }
 
+// A tag's link is in the name of whoever first sent the tag, even if it's made in someone else's
+// call. package.stet limits who calls this.
+pub fn links_for_senders() -> sql.Writable<Links, sql.Everyone> { Links.rows() }
+
+pub type Tags {}
+
+Tags is tables.Shared {
+  name = "tag"
+  fixed = ["number", "patch", "kind", "hash", "sent_by"]
+}
+
+pub fn tags() -> sql.Rows<Tags> { Tags.rows().read_only() }
+pub fn writable_tags() -> sql.Writable<Tags, sql.Everyone> { Tags.rows() }
+
 // ## Branches
 // Everyone who is signed in can read them all.
 

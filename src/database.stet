@@ -97,5 +97,23 @@ pub Migrations is db.Schema {
           drop constraint applied_branch_position_key
         """,
     ).block_rollback(),
+    db.step(
+      "create_tag",
+      """
+        -- `why` means nothing once a tag is linked.
+        create table tag (
+          number bigserial not null unique,
+          patch text collate "C" not null references patch,
+          kind text not null check (kind in ('fixes', 'copies', 'undoes')),
+          hash text collate "C" not null,
+          sent_by bigint not null references account,
+          is_linked boolean not null default false,
+          why text not null
+            check (why in ('waiting', 'ambiguous', 'circular', 'two_changes', 'fixes_itself')),
+          primary key (patch, kind, hash));
+        create index unlinked_by_number on tag (number) where not is_linked;
+        create index unlinked_by_hash on tag (hash) where not is_linked
+        """,
+    ),
   ]
 }

@@ -19,7 +19,7 @@ pub data Link is Row { patch: Text, kind: Kind, target: Text }
 
 // Both patches have to be recorded. A link that's already there is left as it is.
 pub fn add(edit tx: Tx, user: MaybeStaff<Text>, link: Link) {
-  owned = Owned { link, recorded_by: access.account_id(user.caller) }
+  owned = OwnedLink { link, recorded_by: access.account_id(user.caller) }
   found = add_each(edit tx, access.writable_links(user), [owned])
   if found[0] is some(contradiction) { fail refusal(contradiction) }
 }
@@ -34,18 +34,23 @@ fn refusal(contradiction: Contradiction) -> error.Error {
   }
 }
 
-data Owned is Row { link: Link, recorded_by: Int }
+pub data OwnedLink is Row { link: Link, recorded_by: Int }
+
+// Adds tags' links, as `add_each` does.
+pub fn add_for_senders(edit tx: Tx, new: [OwnedLink]) -> List<Contradiction?> {
+  add_each(edit tx, access.links_for_senders(), new)
+}
 
 // Adds these in order, apart from any that would contradict the records. Returns why each of those
 // was left out, and none for the others.
 fn add_each(
   edit tx: Tx,
   rows: sql.Writable<Links, sql.Everyone>,
-  new: [Owned],
+  new: [OwnedLink],
 ) -> List<Contradiction?> {
   links = new.map(owned => owned.link)
   found = contradictions.find(links, load_nearby(edit tx, links))
-  var accepted = List<Owned>(), derived = List<Link>()
+  var accepted = List<OwnedLink>(), derived = List<Link>()
   for at, owned in new {
     if found[at] is not none { continue }
     accepted.push(owned)

@@ -16,11 +16,13 @@ import ./commits
 import ./database
 import ./patches
 import ./reports
+import ./tags
 
 fn add_routes(edit router: http.Router<Text>) {
   accounts.add_routes(edit router)
   patches.add_routes(edit router)
   commits.add_routes(edit router)
+  tags.add_routes(edit router)
   branches.add_routes(edit router)
   applied.add_routes(edit router)
   reports.add_routes(edit router)

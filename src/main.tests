@@ -735,6 +735,110 @@ test "a log that's sent twice at once is recorded and applied once" {
   })
 }
 
+// ## Tags
+
+// Such as "b*40 fixes a*12 waiting, c*40 fixes b*12 circular", but written out.
+fn tags_at(reply: Reply, list: Str) -> Text {
+  tags = List.filled_by(reply.int_at("{list}.size"), at => {
+    ["patch", "kind", "hash", "why"].map(field => reply.text_at("{list}.{at}.{field}")).join(" ")
+  })
+
+  tags.join(", ")
+}
+
+fn unlinked() -> Text { tags_at(admin().get("/unlinked"), "items") }
+
+// Such as "b fixes a, c fixes b", by each id's first digit.
+fn all_links() -> Text {
+  texts_of("select concat_ws(' ', left(patch, 1), kind, left(target, 1)) from link")
+    .sorted()
+    .join(", ")
+}
+
+fn leak_commits() -> List<Commit> {
+  [commit("a"), commit("b", [`Fixes: a*12 ("net: fix a leak")`]), commit("c", ["Fixes: b*12"])]
+}
+
+fn backport() -> Commit { commit("1", ["[ Upstream commit a*40 ]"]) }
+
+test "a log's tags become links, and tell a branch what it lacks" {
+  with_branches("x", ann => {
+    expect post_commits(ann, leak_commits()).body == `{"recorded":3,"applied":0,"unlinked":[]}`
+    expect counts(post_commits(ann, [backport()], "old")) == "1 recorded, 1 applied"
+    expect missing_from("old") == spelled("b*40 c*40")
+    expect counts(post_commits(ann, [backport()], "old")) == "0 recorded, 0 applied"
+    expect history_of("old") == spelled("1*40") and unlinked() == ""
+  })
+}
+
+test "a tag that contradicts the records is listed with its reason, and refuses nothing" {
+  with_server(() => {
+    lines = ["Fixes: a*12", "Fixes: 3*12", "commit a*40 upstream.", "commit b*40 upstream."]
+    expected = spelled(
+      "3*40 copies b*40 two_changes, 3*40 fixes a*12 fixes_itself, 3*40 fixes 3*12 circular"
+    )
+
+    for _ in 0..2 {
+      reply = post_commits(admin(), [commit("a"), commit("b"), commit("3", lines)])
+      expect reply.status() == 200 and tags_at(reply, "unlinked") == expected
+      expect all_links() == "3 copies a" and unlinked() == expected
+    }
+
+    expect post_commits(admin(), [commit("e", ["Fixes: F*7"])]).json_at("unlinked")
+      == spelled(`[{"patch":"e*40","kind":"fixes","hash":"f*7","why":"waiting"}]`)
+    next = admin().get("/unlinked?limit=3").text_at("next")
+    expect tags_at(admin().get("/unlinked?after={next}"), "items")
+      == spelled("e*40 fixes f*7 waiting")
+  })
+}
+
+test "only a line that begins with a tag is read, and a recorded patch's tags are read too" {
+  with_server(() => {
+    if each(false, true) { record(admin(), spelled("4*40")) }
+    message = spelled(
+      "Fixes: a*12\n\n  Fixes: b*12\nFixes: c*6\nFixes: c*12z\nsee commit c*40 upstream\nFIXES:  D*7"
+    )
+
+    log = ["a", "b", "c", "d"].map(digit => commit(digit)) + [Commit { ..commit("4"), message }]
+    expect post_commits(admin(), log).status() == 200
+    expect all_links() == "4 fixes d" and unlinked() == ""
+  })
+}
+
+test "a hash only fits an id of 40 lower-case hex digits" {
+  with_server(() => {
+    record(admin(), spelled("a*12, a*41, a*38.1, a*39z, A*40"))
+    record(admin(), spelled("b*40 fixes a*12, b*40 fixes a*39z"))
+    reply = post_commits(admin(), [commit("b", ["Fixes: a*12"])])
+    expect tags_at(reply, "unlinked") == spelled("b*40 fixes a*12 waiting")
+  })
+}
+
+test "sending a commit again retries its unlinked tags, but brings back no retracted link" {
+  with_server(() => {
+    log = leak_commits() + [commit("3", ["commit a*40 upstream.", "commit b*40 upstream."])]
+    _ = post_commits(admin(), log)
+    for sentence in ["c*40 fixes b*40", "3*40 copies a*40"] {
+      expect admin().delete(link_path(spelled(sentence))).status() == 204
+    }
+
+    expect unlinked() == spelled("3*40 copies b*40 two_changes")
+    expect tags_at(post_commits(admin(), log[2..]), "unlinked") == ""
+    expect all_links() == "3 copies b, b fixes a" and unlinked() == ""
+  })
+}
+
+test "a call has at most 5,000 tags, and one that a commit repeats counts once" {
+  set_time_limit(2m)
+  with_server(() => {
+    lines = List.filled_by(2500, at => "Fixes: {at.zero_pad(12)}")
+    log = ["a", "b", "b"].map(digit => commit(digit, [lines.join("\n")]))
+    expect post_commits(admin(), log + [commit("c", ["Fixes: a*12"])]).status() == 400
+    expect patch_of("a").status() == 404
+    expect post_commits(admin(), log).int_at("unlinked.size") == 5000
+  })
+}
+
 // ## The whole server
 
 // Records the numbered patches, and then their links.
@@ -959,7 +1063,9 @@ fn set_up_keeper(name: Str) -> Customer {
     record(keeper, sentence)
   }
 
-  _ = post_commits(keeper, [Commit { id: id.zero_pad(40), message: "About {name}" }], name)
+  message = "About {name}\nFixes: {id.zero_pad(40)}\nFixes: fffffff"
+  _ = post_commits(keeper, [Commit { id: id.zero_pad(40), message }], name)
+  _ = keeper.get("/unlinked?after={keeper.get("/unlinked?limit=1").text_at("next")}")
 
   Customer {
     people: [keeper, other],

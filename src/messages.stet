@@ -1,4 +1,6 @@
 // Reads a commit's message.
+import unicode
+import ./links { Kind }
 
 const max_subject_size = 1000
 
@@ -15,4 +17,56 @@ pub fn subject_of(message: Str) -> Text? {
   }
 
   subject
+}
+
+// It says that its commit fixes, copies or undoes the patch whose id begins with `hash`.
+pub data Tag { kind: Kind, hash: Text }
+
+// The words on either side of a hash, in lower case.
+table Form      | kind: Kind | before: Str                   | after: Str {
+  upstream      | :copies    | "commit "                     | " upstream"
+  bracketed     | :copies    | "[ upstream commit "          | " ]"
+  cherry_picked | :copies    | "(cherry picked from commit " | ")"
+  reverts       | :undoes    | "this reverts commit "        | ""
+  fixes         | :fixes     | "fixes: "                     | ""
+}
+
+// In the order that they're to be read.
+pub fn tags_in(message: Str) -> List<Tag> {
+  body = message.cut('\n').1 else return []
+  found = body.split('\n').filter_map(line => tag_on(line))
+  [Kind.copies, :undoes, :fixes].flat_map(kind => found.filter(tag => tag.kind == kind))
+}
+
+const hex_digits = ascii_set("0123456789abcdefABCDEF")
+
+fn tag_on(line: Str) -> Tag? {
+  for form in Form.all {
+    start = skip_words(line, 0, form.before) else continue
+    end = line.skip(start, hex_digits)
+    if 7 <= end - start <= 40
+        and not is_in_word(line, end)
+        and skip_words(line, end, form.after) is not none {
+      return Tag { kind: form.kind, hash: line[start..end].lower_ascii() }
+    }
+  }
+
+  none
+}
+
+// Returns where `words` end, if the line has them at `start`. Case is ignored, and several spaces
+// count as one.
+fn skip_words(line: Str, start: Size, words: Str) -> Size? {
+  var at = start
+  for wanted in words.bytes {
+    if (try line.get(at)).lower_ascii() != wanted { return none }
+    at = if wanted == ' ' { line.skip(at, " ") } else { at + 1 }
+  }
+
+  at
+}
+
+fn is_in_word(line: Str, at: Size) -> Bool {
+  line.bytes.decode_char(at) is some((char, _))
+    and (unicode.is_letter(char) or unicode.is_digit(char))
 }

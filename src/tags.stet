@@ -1,0 +1,138 @@
+// Turns the tags in commits' messages into links, and lists those that can't be linked yet. A tag
+// is kept even once it's linked, so that sending it again can't bring back a retracted link.
+import json { Json }
+import sql { Row }
+import server/db { Page, Tx }
+import server/http { MaybeStaff, SignedIn }
+import server/owned
+import server/row_ids { Id }
+import server/verbs { Verbs }
+import ./access { Patches, Tags }
+import ./contradictions { Contradiction }
+import ./links { Kind, Link, OwnedLink }
+import ./messages { Tag }
+
+pub fn add_routes(edit router: http.Router<Text>) { router.query("GET /unlinked", list_unlinked) }
+
+pub type Why = waiting | ambiguous | circular | two_changes | fixes_itself
+pub Why is Json
+pub Why is Row
+
+table why_refused(contradiction: Contradiction) -> Why {
+  :circular     => :circular
+  :two_changes  => :two_changes
+  :fixes_itself => :fixes_itself
+}
+
+// Tags are numbered in the order that they were first read.
+pub data Unlinked is Row { number: Int = 0, patch: Id<Patches>, kind: Kind, hash: Text, why: Why }
+pub Unlinked is Json { skip number }
+pub Unlinked is row_ids.Searchable { skip number }
+
+fn unlinked() -> sql.Rows<Tags> { access.tags().where("not is_linked") }
+
+fn list_unlinked(_: SignedIn<Text>, edit tx: Tx, paging: owned.Wanted<1000>) -> Page<Unlinked> {
+  tx.page<Unlinked>(unlinked(), "number", paging.page())
+}
+
+pub fn unlinked_of(edit tx: Tx, ids: [Text]) -> List<Unlinked> {
+  tx.all<Unlinked>("select * from {unlinked()} where patch = any({ids}) order by number")
+}
+
+pub data Sent { patch: Text, tag: Tag }
+
+data NewTag is Row { patch: Text, kind: Kind, hash: Text, sent_by: Int, why: Why = :waiting }
+
+// Keeps those of `sent` that are new, and tries every unlinked tag of the commits `ids`, in order.
+pub fn add(edit tx: Tx, user: MaybeStaff<Text>, ids: [Text], sent: [Sent]) {
+  sent_by = access.account_id(user.caller)
+  new = sent.map(one => NewTag {
+    patch: one.patch,
+    kind: one.tag.kind,
+    hash: one.tag.hash,
+    sent_by,
+  })
+
+  _ = tx.insert_all(access.writable_tags(), new, on_conflict: "do nothing")
+  try_each(edit tx, tx.all<Int>("""
+    select own.number from unnest({ids}::text[]) with ordinality as given (id, place),
+      lateral (select number from {unlinked()} where patch = given.id offset 0) own
+    order by place, own.number
+    """))
+}
+
+// Nothing limits how many tags are due for a try, so only this many are in memory at once.
+const batch_size = 5000
+
+// Takes the numbers of tags, and tries them in that order.
+fn try_each(edit tx: Tx, numbers: [Int]) {
+  for batch in numbers.chunks(batch_size) { try_batch(edit tx, batch) }
+}
+
+data Pending is Row { number: Int, patch: Text, kind: Kind, hash: Text, sent_by: Int, why: Why }
+
+fn try_batch(edit tx: Tx, numbers: [Int]) {
+  pending = tx.all<Pending>("""
+    select found.* from unnest({numbers}::bigint[]) with ordinality as given (number, place),
+      lateral (select * from {unlinked()} where tag.number = given.number offset 0) found
+    order by place
+    """)
+
+  fitting = load_fitting(edit tx, Set.of(pending.map(tag => tag.hash)).into_list())
+  var reasons = Map<Why, List<Int>>(), new = List<OwnedLink>(), tried = List<Pending>()
+  for tag in pending {
+    match fitting[tag.hash] {
+      [] => tag.give(:waiting, edit reasons)
+      [target] => {
+        link = Link { patch: tag.patch, kind: tag.kind, target }
+        new.push(OwnedLink { link, recorded_by: tag.sent_by })
+        tried.push(tag)
+      }
+      else => tag.give(:ambiguous, edit reasons)
+    }
+  }
+
+  for at, found in links.add_for_senders(edit tx, new) {
+    if found is some(contradiction) { tried[at].give(why_refused(contradiction), edit reasons) }
+  }
+
+  for why, given in reasons {
+    tx.execute("update {access.writable_tags()} set why = {why} where number = any({given})")
+  }
+
+  mark_linked(edit tx, pending.map(tag => tag.patch))
+}
+
+fn Pending.give(self, why: Why, edit reasons: Map<Why, List<Int>>) {
+  if why != @why { reasons.get_or_insert(why, []).push(@number) }
+}
+
+data Fitting is Row { hash: Text, ids: List<Text> }
+
+// Finds up to two patches that each hash fits. An id that goes on with a hex digit sorts before one
+// that goes on with g.
+fn load_fitting(edit tx: Tx, hashes: [Text]) -> Map<Text, List<Text>> {
+  found = tx.all<Fitting>("""
+    select hash, array(
+      select id from {access.patches()}
+      where id >= given.hash and id < given.hash || 'g' and length(id) = 40 and id !~ '[^0-9a-f]'
+      order by id limit 2) as ids
+    from unnest({hashes}::text[]) as given (hash)
+    """)
+
+  Map.of(found, one => (one.hash, one.ids))
+}
+
+// Takes each tag of these patches off the list if it has its link. Nothing else takes one off, so
+// none is lost.
+fn mark_linked(edit tx: Tx, ids: [Text]) {
+  tx.execute("""
+    update {access.writable_tags()} set is_linked = true
+    where tag.patch = any({ids}) and not tag.is_linked and exists (
+      select from {access.links()}
+      where link.patch = tag.patch and link.kind = tag.kind
+        and link.target >= tag.hash and link.target < tag.hash || 'g'
+        and length(link.target) = 40 and link.target !~ '[^0-9a-f]'
+      offset 0)
+    """)
+}
