@@ -12,7 +12,7 @@ import ./patches
 import ./tags { Sent, Unlinked }
 
 pub fn add_routes(edit router: http.Router<Text>) {
-  router.with(http.Options { max_body: 8 << 20 }, group => {
+  router.with(http.Options { ..tags.limits, max_body: 8 << 20 }, group => {
     group.change("POST /commits", add_commits)
   })
 }
@@ -40,6 +40,7 @@ fn add_commits(user: MaybeStaff<Text>, edit tx: Tx, log: Log) -> Imported {
   branch = log.branch.map(name => find_branch(edit tx, user, name))
   recorded = patches.add_new(edit tx, user, subjects)
   entries = if branch is some(id) { applied.add_new(edit tx, user, id, ids) } else { 0 }
+  tags.try_waiting(edit tx, recorded)
   tags.add(edit tx, user, ids, sent.into_list())
   Imported { recorded: recorded.size, applied: entries, unlinked: tags.unlinked_of(edit tx, ids) }
 }

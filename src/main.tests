@@ -839,6 +839,71 @@ test "a call has at most 5,000 tags, and one that a commit repeats counts once" 
   })
 }
 
+// ## Tags that wait
+
+test "a tag is linked once its patch is recorded, in the name of whoever first sent it" {
+  with_branches("x", ann => {
+    (bo, log) = (add_member("bo"), leak_commits())
+    _ = post_commits(ann, [backport()], "old")
+    for client in [ann, bo] {
+      for at in [2, 1] { expect post_commits(client, [log[at]]).status() == 200 }
+    }
+
+    expect unlinked() == spelled("1*40 copies a*40 waiting, b*40 fixes a*12 waiting")
+    expect missing_from("old") == ""
+    record(bo, spelled("a*40"))
+    expect unlinked() == "" and missing_from("old") == spelled("b*40 c*40")
+    expect bo.delete(link_path(spelled("b*40 fixes a*40"))).status() == 403
+    expect ann.delete(link_path(spelled("b*40 fixes a*40"))).status() == 204
+  })
+}
+
+test "a waiting tag gives way to a new patch's own links, and comes before its tags" {
+  with_server(() => {
+    _ = post_commits(admin(), [commit("b", ["Fixes: a*12"]), commit("d", ["Fixes: c*12"])])
+    body = spelled(`{"id":"a*40","subject":"S","fixes":["b*40"]}`)
+    expect admin().post("/patches", body).status() == 201
+    reply = post_commits(admin(), [commit("c", ["Fixes: d*12"])])
+    expect tags_at(reply, "unlinked") == spelled("c*40 fixes d*12 circular")
+    expect unlinked() == spelled("b*40 fixes a*12 circular, c*40 fixes d*12 circular")
+    expect all_links() == "a fixes b, d fixes c"
+  })
+}
+
+test "a hash that two patches fit is ambiguous, unless it was linked before the second came" {
+  (e, d) = (commit("e", ["Fixes: d*12"]), commit("d"))
+  twin = Commit { ..d, id: spelled("d*39") + "0" }
+  (split, expected) = each((3, ""), (1, ""), (2, "e fixes d"))
+  with_server(() => {
+    log = [e, d, twin]
+    _ = post_commits(admin(), log[..split])
+    _ = post_commits(admin(), log)
+    expect all_links() == expected
+    expect unlinked() == if expected == "" { spelled("e*40 fixes d*12 ambiguous") } else { "" }
+  })
+}
+
+test "a tag and its patch that are sent at once are linked" {
+  by_hand = each(false, true)
+  with_server(() => {
+    (ann, bo) = (add_member("ann"), add_member("bo"))
+    statuses = simulate(only: [], () => tasks.map_index(2, i => {
+      if i == 0 {
+        return post_commits(ann, [commit("b", ["Fixes: a*12"])]).status()
+      }
+
+      if by_hand {
+        post_patch(bo, spelled("a*40")).status()
+      } else {
+        post_commits(bo, [commit("a")]).status()
+      }
+    }))
+
+    expect statuses == [200, if by_hand { 201 } else { 200 }]
+    expect all_links() == "b fixes a" and unlinked() == ""
+  })
+}
+
 // ## The whole server
 
 // Records the numbered patches, and then their links.

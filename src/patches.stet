@@ -10,9 +10,10 @@ import ./access { Patches }
 import ./changes { Change }
 import ./links { Kind, Link }
 import ./names { PatchId }
+import ./tags
 
 pub fn add_routes(edit router: http.Router<Text>) {
-  router.change("POST /patches", add_patch)
+  router.with(tags.limits, group => group.change("POST /patches", add_patch))
   router.query("GET /patches/:id", show_patch)
   router.change("PUT /patches/:id/:kind/:target", add_link)
   router.change("DELETE /patches/:id/:kind/:target", retract_link)
@@ -54,6 +55,8 @@ fn add_patch(user: MaybeStaff<Text>, edit tx: Tx, new: NewPatch) -> Created<Adde
     links.add(edit tx, user, link)
   }
 
+  // These come last, so that no tag can get one of the caller's own links refused.
+  tags.try_waiting(edit tx, [new.id])
   Created(added)
 }
 

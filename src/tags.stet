@@ -11,8 +11,12 @@ import ./access { Patches, Tags }
 import ./contradictions { Contradiction }
 import ./links { Kind, Link, OwnedLink }
 import ./messages { Tag }
+import ./names
 
 pub fn add_routes(edit router: http.Router<Text>) { router.query("GET /unlinked", list_unlinked) }
+
+// For a route that may try tags. Any number of them may be waiting, and they mustn't make it fail.
+pub const limits = http.Options { cpu: 3s, memory: 1 << 30, time_limit: 20m }
 
 pub type Why = waiting | ambiguous | circular | two_changes | fixes_itself
 pub Why is Json
@@ -59,6 +63,22 @@ pub fn add(edit tx: Tx, user: MaybeStaff<Text>, ids: [Text], sent: [Sent]) {
       lateral (select number from {unlinked()} where patch = given.id offset 0) own
     order by place, own.number
     """))
+}
+
+// Takes patches that have just been recorded.
+pub fn try_waiting(edit tx: Tx, ids: [Text]) { try_each(edit tx, naming(edit tx, ids).sorted()) }
+
+// Finds the unlinked tags whose hash fits one of these patches. One that's ambiguous always will
+// be.
+fn naming(edit tx: Tx, ids: [Text]) -> List<Int> {
+  commits = ids.filter(id => names.is_commit_id(id))
+  if commits.is_empty() { return [] }
+  tx.all<Int>("""
+    select found.number from (
+      select distinct left(id, size) as hash
+      from unnest({commits}::text[]) id, generate_series(7, 40) size) prefix,
+    lateral (select number from {unlinked()} where hash = prefix.hash and why <> 'ambiguous' offset 0) found
+    """)
 }
 
 // Nothing limits how many tags are due for a try, so only this many are in memory at once.
