@@ -17,11 +17,13 @@ pub Kind is Row
 // It reads as a sentence: `patch` fixes, copies or undoes `target`.
 pub data Link is Row { patch: Text, kind: Kind, target: Text }
 
-// Both patches have to be recorded. A link that's already there is left as it is.
-pub fn add(edit tx: Tx, user: MaybeStaff<Text>, link: Link) {
+// Both patches have to be recorded. A link that's already there is left as it is. Returns the
+// patches whose change is now a different one.
+pub fn add(edit tx: Tx, user: MaybeStaff<Text>, link: Link) -> List<Text> {
   owned = OwnedLink { link, recorded_by: access.account_id(user.caller) }
-  found = add_each(edit tx, access.writable_links(user), [owned])
-  if found[0] is some(contradiction) { fail refusal(contradiction) }
+  outcome = add_each(edit tx, access.writable_links(user), [owned])
+  if outcome.refusals[0] is some(contradiction) { fail refusal(contradiction) }
+  outcome.moved
 }
 
 fn refusal(contradiction: Contradiction) -> error.Error {
@@ -36,30 +38,29 @@ fn refusal(contradiction: Contradiction) -> error.Error {
 
 pub data OwnedLink is Row { link: Link, recorded_by: Int }
 
+pub data Outcome {
+  refusals: List<Contradiction?>,  // For each link, why it was left out, if it was.
+  moved: List<Text>,               // The patches whose change is now a different one.
+}
+
 // Adds tags' links, as `add_each` does.
-pub fn add_for_senders(edit tx: Tx, new: [OwnedLink]) -> List<Contradiction?> {
+pub fn add_for_senders(edit tx: Tx, new: [OwnedLink]) -> Outcome {
   add_each(edit tx, access.links_for_senders(), new)
 }
 
-// Adds these in order, apart from any that would contradict the records. Returns why each of those
-// was left out, and none for the others.
-fn add_each(
-  edit tx: Tx,
-  rows: sql.Writable<Links, sql.Everyone>,
-  new: [OwnedLink],
-) -> List<Contradiction?> {
+// Adds these in order, apart from any that would contradict the records.
+fn add_each(edit tx: Tx, rows: sql.Writable<Links, sql.Everyone>, new: [OwnedLink]) -> Outcome {
   links = new.map(owned => owned.link)
-  found = contradictions.find(links, load_nearby(edit tx, links))
+  refusals = contradictions.find(links, load_nearby(edit tx, links))
   var accepted = List<OwnedLink>(), derived = List<Link>()
   for at, owned in new {
-    if found[at] is not none { continue }
+    if refusals[at] is not none { continue }
     accepted.push(owned)
     if owned.link.kind != :fixes { derived.push(owned.link) }
   }
 
   _ = tx.insert_all(rows, accepted, on_conflict: "do nothing")
-  if not derived.is_empty() { store_changes(edit tx, derived) }
-  found
+  Outcome { refusals, moved: if derived.is_empty() { [] } else { store_changes(edit tx, derived) } }
 }
 
 pub fn retract(edit tx: Tx, user: MaybeStaff<Text>, link: Link) {
@@ -70,7 +71,7 @@ pub fn retract(edit tx: Tx, user: MaybeStaff<Text>, link: Link) {
     fail error.forbidden("Only whoever recorded a link, or staff, can retract it.")
   }
 
-  if link.kind != :fixes { store_changes(edit tx, [link]) }
+  if link.kind != :fixes { _ = store_changes(edit tx, [link]) }
 }
 
 fn ends_of(links: [Link]) -> List<Text> { links.flat_map(link => [link.patch, link.target]) }
@@ -145,7 +146,8 @@ fn load_paths(edit tx: Tx, new: [Link]) -> List<Link> {
 
 // Works out the changes afresh, for each patch that shares a base with an end of one of `links`. No
 // copy or reversal leads out of that group, so adding or retracting them can't affect any other.
-fn store_changes(edit tx: Tx, links: [Link]) {
+// Returns the patches whose change is now a different one.
+fn store_changes(edit tx: Tx, links: [Link]) -> List<Text> {
   patches = access.patches()
   group = tx.all<StoredChange>("""
     select id, base, is_reversal from {patches}
@@ -172,4 +174,6 @@ fn store_changes(edit tx: Tx, links: [Link]) {
       where id = any({makers})
       """)
   }
+
+  moved.values().flat_map(makers => makers)
 }

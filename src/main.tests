@@ -904,6 +904,62 @@ test "a tag and its patch that are sent at once are linked" {
   })
 }
 
+test "a tag leaves the list for good once its link is made by hand" {
+  with_server(() => {
+    log = [
+      commit("e", ["Fixes: d*12"]),
+      commit("d"),
+      Commit { id: spelled("d*39") + "0", message: "" },
+    ]
+    _ = post_commits(admin(), log)
+    record(admin(), spelled("x, e*40 fixes x, e*40 undoes d*40"))
+    expect unlinked() == spelled("e*40 fixes d*12 ambiguous")
+    record(admin(), spelled("e*40 fixes d*40"))
+    expect unlinked() == ""
+
+    expect admin().delete(link_path(spelled("e*40 fixes d*40"))).status() == 204
+    expect tags_at(post_commits(admin(), log), "unlinked") == "" and unlinked() == ""
+  })
+}
+
+// Of these, "2 undoes 1" disagrees with "2 copies b" until both 1 and b lead to a.
+fn reverted_commits() -> List<Commit> {
+  [
+    commit("a"),
+    commit("1", ["commit a*40 upstream."]),
+    commit("b", ["This reverts commit a*40.", "Fixes: a*12"]),
+    commit("2", ["commit b*40 upstream.", "This reverts commit 1*40."]),
+  ]
+}
+
+test "a revert and its backport get all of their links, in whatever order they're sent" {
+  set_time_limit(5m)
+  order = [each(0..4), each(0..3), each(0..2), 0]
+  with_branches("x", ann => {
+    var left = reverted_commits()
+    for at in order { expect post_commits(ann, [left.remove(at)]).status() == 200 }
+    expect all_links() == "1 copies a, 2 copies b, 2 undoes 1, b fixes a, b undoes a"
+    expect unlinked() == ""
+
+    _ = apply(ann, "old", spelled("1*40"))
+    expect missing_from("old") == spelled("b*40")
+    expect report("old").json_at("missing.0.copies") == spelled(`["2*40"]`)
+    _ = apply(ann, "old", spelled("2*40"))
+    expect missing_from("old") == ""
+  })
+}
+
+test "a link that's made by hand can make a tag agree" {
+  with_server(() => {
+    var log = reverted_commits()
+    log[1] = commit("1")
+    _ = post_commits(admin(), log)
+    expect unlinked() == spelled("2*40 undoes 1*40 two_changes")
+    record(admin(), spelled("1*40 copies a*40"))
+    expect unlinked() == "" and all_links().contains("2 undoes 1")
+  })
+}
+
 // ## The whole server
 
 // Records the numbered patches, and then their links.

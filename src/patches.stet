@@ -13,9 +13,12 @@ import ./names { PatchId }
 import ./tags
 
 pub fn add_routes(edit router: http.Router<Text>) {
-  router.with(tags.limits, group => group.change("POST /patches", add_patch))
+  router.with(tags.limits, group => {
+    group.change("POST /patches", add_patch)
+    group.change("PUT /patches/:id/:kind/:target", add_link)
+  })
+
   router.query("GET /patches/:id", show_patch)
-  router.change("PUT /patches/:id/:kind/:target", add_link)
   router.change("DELETE /patches/:id/:kind/:target", retract_link)
 }
 
@@ -52,7 +55,7 @@ fn add_patch(user: MaybeStaff<Text>, edit tx: Tx, new: NewPatch) -> Created<Adde
 
   for (field, link) in new.links() {
     if tx.find<Patch>(access.patches(), link.target) is none { fail unknown_patch(field) }
-    links.add(edit tx, user, link)
+    _ = links.add(edit tx, user, link)
   }
 
   // These come last, so that no tag can get one of the caller's own links refused.
@@ -131,7 +134,8 @@ fn patches_of(found: [Link], kind: Kind) -> List<Text> {
 
 fn add_link(user: MaybeStaff<Text>, edit tx: Tx, id: PatchId, kind: Kind, target: PatchId) {
   link = Link { patch: find(edit tx, id).id, kind, target: find(edit tx, target).id }
-  links.add(edit tx, user, link)
+  moved = links.add(edit tx, user, link)
+  tags.follow_link(edit tx, link, moved)
 }
 
 fn retract_link(user: MaybeStaff<Text>, edit tx: Tx, id: PatchId, kind: Kind, target: PatchId) {

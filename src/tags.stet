@@ -68,6 +68,26 @@ pub fn add(edit tx: Tx, user: MaybeStaff<Text>, ids: [Text], sent: [Sent]) {
 // Takes patches that have just been recorded.
 pub fn try_waiting(edit tx: Tx, ids: [Text]) { try_each(edit tx, naming(edit tx, ids).sorted()) }
 
+// Takes a link that was made by hand, and the patches whose change it altered.
+pub fn follow_link(edit tx: Tx, link: Link, moved: [Text]) {
+  mark_linked(edit tx, [link.patch])
+  try_each(edit tx, contradicting(edit tx, moved))
+}
+
+// Finds the tags that were refused a link from or to one of these patches, oldest first. New links
+// can only make such a tag agree by altering the change that one of its ends makes.
+fn contradicting(edit tx: Tx, moved: [Text]) -> List<Int> {
+  var found = Set<Int>()
+  for ids in moved.chunks(batch_size) {
+    found.extend(naming(edit tx, ids))
+    found.extend(tx.all<Int>("""
+      select number from {unlinked()} where patch = any({ids}) and why not in ('waiting', 'ambiguous')
+      """))
+  }
+
+  found.into_list().sorted()
+}
+
 // Finds the unlinked tags whose hash fits one of these patches. One that's ambiguous always will
 // be.
 fn naming(edit tx: Tx, ids: [Text]) -> List<Int> {
@@ -84,14 +104,20 @@ fn naming(edit tx: Tx, ids: [Text]) -> List<Int> {
 // Nothing limits how many tags are due for a try, so only this many are in memory at once.
 const batch_size = 5000
 
-// Takes the numbers of tags, and tries them in that order.
+// Takes the numbers of tags, and tries them in that order. Their links may make others agree.
 fn try_each(edit tx: Tx, numbers: [Int]) {
-  for batch in numbers.chunks(batch_size) { try_batch(edit tx, batch) }
+  var due = copy numbers
+  while not due.is_empty() {
+    var moved = Set<Text>()
+    for batch in due.chunks(batch_size) { moved.extend(try_batch(edit tx, batch)) }
+    due = contradicting(edit tx, moved.into_list())
+  }
 }
 
 data Pending is Row { number: Int, patch: Text, kind: Kind, hash: Text, sent_by: Int, why: Why }
 
-fn try_batch(edit tx: Tx, numbers: [Int]) {
+// Returns the patches whose change is now a different one.
+fn try_batch(edit tx: Tx, numbers: [Int]) -> List<Text> {
   pending = tx.all<Pending>("""
     select found.* from unnest({numbers}::bigint[]) with ordinality as given (number, place),
       lateral (select * from {unlinked()} where tag.number = given.number offset 0) found
@@ -112,7 +138,8 @@ fn try_batch(edit tx: Tx, numbers: [Int]) {
     }
   }
 
-  for at, found in links.add_for_senders(edit tx, new) {
+  outcome = links.add_for_senders(edit tx, new)
+  for at, found in outcome.refusals {
     if found is some(contradiction) { tried[at].give(why_refused(contradiction), edit reasons) }
   }
 
@@ -121,6 +148,7 @@ fn try_batch(edit tx: Tx, numbers: [Int]) {
   }
 
   mark_linked(edit tx, pending.map(tag => tag.patch))
+  outcome.moved
 }
 
 fn Pending.give(self, why: Why, edit reasons: Map<Why, List<Int>>) {
