@@ -14,6 +14,7 @@ import ./helpers {
 }
 import ./drawn { patch_count }
 import ./model { Model, Write }
+import ./tag_model { Importer }
 
 with scenarios
 
@@ -986,6 +987,10 @@ fn send(client: TestClient, write: Write) -> Text {
     }
   }
 
+  answer_of(reply)
+}
+
+fn answer_of(reply: Reply) -> Text {
   if reply.status() == 409 { refusal(reply) } else { "{reply.status()}" }
 }
 
@@ -1164,6 +1169,100 @@ test "lists keep what order they can, where copies make changes fix each other i
 
     expect_affected_branches(records, histories)
     apply_whole_list(edit histories, "old")
+  })
+}
+
+fn commits_with(patches: [Int], tags: [tag_model.Tag]) -> List<Commit> {
+  patches.map(patch => {
+    lines = tags.filter(tag => tag.patch == patch).map(tag => tag.line())
+    Commit { id: tag_model.id(patch), message: "About {patch}\n\n{lines.join("\n")}" }
+  })
+}
+
+fn sentence_in_full(link: model.Link) -> Text {
+  "{tag_model.id(link.patch)} {link.kind.name} {tag_model.id(link.target)}"
+}
+
+// The same as `expect_stored`, for patches that have commits' ids.
+fn expect_imported(records: Model, recorded: [Int]) {
+  expect texts_of("select concat_ws(' ', patch, kind, target) from link").sorted()
+    == records.links.map(sentence_in_full).sorted()
+  expect texts_of("select concat_ws(' ', id, base, not is_reversal) from patch").sorted()
+    == recorded
+      .map(patch => {
+        made = records.effect(patch)
+        "{tag_model.id(patch)} {tag_model.id(made.original)} {if made.puts_in { "t" } else { "f" }}"
+      })
+      .sorted()
+}
+
+test "tags that agree give the same links, however they're ordered, split, repeated or raced" {
+  set_time_limit(5m)
+  var rng = random.new(each(0..24)), records = copy drawn.first_records
+  for write in drawn.careless_writes(edit rng, records, 80) {
+    if write is not :retract(_) { _ = records.write(write) }
+  }
+
+  var tags = records.links.map(link => {
+    tag_model.Tag { patch: link.patch, kind: link.kind, hash: tag_model.id(link.target) }
+  })
+
+  var order = records.patches() + List.filled_by(4, _ => rng.below(records.patch_count))
+  rng.shuffle(edit tags)
+  rng.shuffle(edit order)
+  calls = order.chunks(1 + rng.below(6)).map(patches => commits_with(patches, tags))
+  with_server(() => {
+    clients = [add_member("ann"), add_member("bo"), admin()]
+    for raced in calls.chunks(1 + rng.below(3)) {
+      statuses = tasks.map_index(raced.size, i => post_commits(clients[i], raced[i]).status())
+      expect statuses.all(status => status == 200)
+    }
+
+    expect_imported(records, records.patches())
+    expect unlinked() == ""
+  })
+}
+
+test "careless tags, and links made or retracted by hand, end as they do in a plain model" {
+  set_time_limit(5m)
+  var rng = random.new(each(0..24)), expected = Importer { records: Model { patch_count } }
+  tags = List.filled_by(36, _ => tag_model.any_tag(edit rng, patch_count))
+  with_server(() => {
+    clients = [admin(), add_member("ann"), add_member("bo")]
+    for _ in 0..24 {
+      (sender, link) = (rng.below(3), drawn.any_link(edit rng, patch_count))
+      is_known = expected.recorded.has(link.patch) and expected.recorded.has(link.target)
+      match rng.below(6) {
+        0 if not expected.recorded.has(link.patch) => {
+          expect post_patch(clients[sender], tag_model.id(link.patch)).status() == 201
+          expected.record([link.patch])
+        }
+        1 | 2 if is_known => {
+          reply = clients[sender].put(link_path(sentence_in_full(link)), "")
+          expect answer_of(reply) == expected.link_by_hand(sender + 1, link)
+        }
+        3 => {
+          made = rng.choice(expected.records.links) else link
+          reply = admin().delete(link_path(sentence_in_full(made)))
+          expect answer_of(reply) == expected.retract(made)
+        }
+        else => {
+          patches = List.filled_by(1 + rng.below(3), _ => rng.below(patch_count))
+          reply = post_commits(clients[sender], commits_with(patches, tags))
+          expected.send(sender + 1, patches, tags)
+          own = expected.unlinked()
+            .filter(tag => { patches.any(patch => tag.starts_with(tag_model.id(patch))) })
+
+          expect tags_at(reply, "unlinked") == own.join(", ")
+        }
+      }
+
+      expect unlinked() == expected.unlinked().join(", ")
+      expect_imported(expected.records, expected.recorded)
+    }
+
+    expect texts_of("select concat_ws(' ', patch, kind, target, recorded_by) from link").sorted()
+      == expected.owners.map((link, owner) => "{sentence_in_full(link)} {owner}").sorted()
   })
 }
 
