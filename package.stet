@@ -8,6 +8,6 @@ limits src/main.stet
   // One file says which rows a statement can reach. Plain SQL can reach any (stet doc POSTGRES).
   only src/access may use server/tables
   only src/links may use src/access.writable_links, src/access.links_for_senders
-  only src/tags may use src/access.writable_tags, src/links.add_for_senders
+  only src/tags may use src/access.writable_tags, src/access.writable_unlinked, src/links.add_for_senders
   only src/links, src/patches may use src/access.writable_patches
   nobody may use db.unchecked

@@ -96,11 +96,20 @@ pub type Tags {}
 
 Tags is tables.Shared {
   name = "tag"
+  fixed = ["patch", "kind", "hash"]
+}
+
+pub fn writable_tags() -> sql.Writable<Tags, sql.Everyone> { Tags.rows() }
+
+pub type UnlinkedTags {}
+
+UnlinkedTags is tables.Shared {
+  name = "unlinked"
   fixed = ["number", "patch", "kind", "hash", "sent_by"]
 }
 
-pub fn tags() -> sql.Rows<Tags> { Tags.rows().read_only() }
-pub fn writable_tags() -> sql.Writable<Tags, sql.Everyone> { Tags.rows() }
+pub fn unlinked() -> sql.Rows<UnlinkedTags> { UnlinkedTags.rows().read_only() }
+pub fn writable_unlinked() -> sql.Writable<UnlinkedTags, sql.Everyone> { UnlinkedTags.rows() }
 
 // ## Branches
 // Everyone who is signed in can read them all.

@@ -59,11 +59,15 @@ fn add_entries(
 
 // Adds each of these patches that the history doesn't list yet, at its end. Returns how many.
 pub fn add_new(edit tx: Tx, user: MaybeStaff<Text>, branch: Int, ids: [Text]) -> Int {
-  listed = Set.of(
-    tx.all<Text>("select distinct patch from {access.history(branch)} where patch = any({ids})")
-  )
+  // `offset 0` has this look up each patch, and never search the whole history for one.
+  new = tx.all<Text>("""
+    select id from unnest({ids}::text[]) with ordinality as given (id, place)
+    where not exists (
+      select from (select branch from {access.histories()} where patch = given.id offset 0) entry
+      where branch = {branch} offset 0)
+    order by place
+    """)
 
-  new = ids.filter(id => not listed.has(id))
   if new.is_empty() { return 0 }
   insert(edit tx, user, branch, new, before: none).size
 }

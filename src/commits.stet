@@ -6,6 +6,7 @@ import server/http { MaybeStaff }
 import server/verbs { Verbs }
 import ./applied
 import ./branches
+import ./database
 import ./messages
 import ./names { BranchName, CommitId }
 import ./patches
@@ -37,6 +38,7 @@ fn add_commits(user: MaybeStaff<Text>, edit tx: Tx, log: Log) -> Imported {
   }
 
   ids = subjects.keys()
+  database.prefer_indexes(edit tx)
   branch = log.branch.map(name => find_branch(edit tx, user, name))
   recorded = patches.add_new(edit tx, user, subjects)
   entries = if branch is some(id) { applied.add_new(edit tx, user, id, ids) } else { 0 }

@@ -1,5 +1,5 @@
-// The tables.
-import server/db
+// The tables, and how they're searched.
+import server/db { Tx }
 import server/idempotency_sql
 
 pub type Migrations {}
@@ -100,20 +100,31 @@ pub Migrations is db.Schema {
     db.step(
       "create_tag",
       """
-        -- `why` means nothing once a tag is linked.
+        -- Every tag that has been read stays here, and is also in `unlinked` until it's linked.
         create table tag (
-          number bigserial not null unique,
           patch text collate "C" not null references patch,
           kind text not null check (kind in ('fixes', 'copies', 'undoes')),
           hash text collate "C" not null,
+          primary key (patch, kind, hash));
+        create table unlinked (
+          number bigserial primary key,
+          patch text collate "C" not null,
+          kind text not null,
+          hash text collate "C" not null,
           sent_by bigint not null references account,
-          is_linked boolean not null default false,
           why text not null
             check (why in ('waiting', 'ambiguous', 'circular', 'two_changes', 'fixes_itself')),
-          primary key (patch, kind, hash));
-        create index unlinked_by_number on tag (number) where not is_linked;
-        create index unlinked_by_hash on tag (hash) where not is_linked
+          foreign key (patch, kind, hash) references tag);
+        create index unlinked_by_patch on unlinked (patch);
+        create index unlinked_by_hash on unlinked (length(hash), hash)
         """,
     ),
   ]
+}
+
+// For the rest of a transaction that looks up many rows by their keys. An import outgrows
+// Postgres's statistics within seconds, and it would then scan a table that it took for empty, once
+// for each key. It would also take longer to compile such a statement than to run it.
+pub fn prefer_indexes(edit tx: Tx) {
+  tx.execute("select set_config('enable_seqscan', 'off', true), set_config('jit', 'off', true)")
 }

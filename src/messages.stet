@@ -1,4 +1,5 @@
 // Reads a commit's message.
+import sql { Row }
 import unicode
 import ./links { Kind }
 
@@ -20,7 +21,7 @@ pub fn subject_of(message: Str) -> Text? {
 }
 
 // It says that its commit fixes, copies or undoes the patch whose id begins with `hash`.
-pub data Tag { kind: Kind, hash: Text }
+pub data Tag is Row { kind: Kind, hash: Text }
 
 // The words on either side of a hash, in lower case.
 table Form      | kind: Kind | before: Str                   | after: Str {

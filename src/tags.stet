@@ -7,7 +7,7 @@ import server/http { MaybeStaff, SignedIn }
 import server/owned
 import server/row_ids { Id }
 import server/verbs { Verbs }
-import ./access { Patches, Tags }
+import ./access { Patches }
 import ./contradictions { Contradiction }
 import ./links { Kind, Link, OwnedLink }
 import ./messages { Tag }
@@ -33,36 +33,40 @@ pub data Unlinked is Row { number: Int = 0, patch: Id<Patches>, kind: Kind, hash
 pub Unlinked is Json { skip number }
 pub Unlinked is row_ids.Searchable { skip number }
 
-fn unlinked() -> sql.Rows<Tags> { access.tags().where("not is_linked") }
-
 fn list_unlinked(_: SignedIn<Text>, edit tx: Tx, paging: owned.Wanted<1000>) -> Page<Unlinked> {
-  tx.page<Unlinked>(unlinked(), "number", paging.page())
+  tx.page<Unlinked>(access.unlinked(), "number", paging.page())
 }
 
 pub fn unlinked_of(edit tx: Tx, ids: [Text]) -> List<Unlinked> {
-  tx.all<Unlinked>("select * from {unlinked()} where patch = any({ids}) order by number")
+  tx.all<Unlinked>("""
+    select * from (select * from {access.unlinked()} where patch = any({ids}) offset 0) own
+    order by number
+    """)
 }
 
-pub data Sent { patch: Text, tag: Tag }
+pub data Sent is Row { patch: Text, tag: Tag }
 
-data NewTag is Row { patch: Text, kind: Kind, hash: Text, sent_by: Int, why: Why = :waiting }
+data NewTag is Row { sent: Sent, sent_by: Int, why: Why = :waiting }
 
 // Keeps those of `sent` that are new, and tries every unlinked tag of the commits `ids`, in order.
 pub fn add(edit tx: Tx, user: MaybeStaff<Text>, ids: [Text], sent: [Sent]) {
-  sent_by = access.account_id(user.caller)
-  new = sent.map(one => NewTag {
-    patch: one.patch,
-    kind: one.tag.kind,
-    hash: one.tag.hash,
-    sent_by,
-  })
-
-  _ = tx.insert_all(access.writable_tags(), new, on_conflict: "do nothing")
-  try_each(edit tx, tx.all<Int>("""
-    select own.number from unnest({ids}::text[]) with ordinality as given (id, place),
-      lateral (select number from {unlinked()} where patch = given.id offset 0) own
-    order by place, own.number
+  added = Set.of(tx.execute_all<Sent>("""
+    insert into {access.writable_tags()} (patch, kind, hash)
+    select * from unnest({sent.map(one => one.patch)}::text[],
+      {sent.map(one => "{one.tag.kind.name}")}::text[], {sent.map(one => one.tag.hash)}::text[])
+    on conflict do nothing returning *
     """))
+
+  sent_by = access.account_id(user.caller)
+  new = sent.filter(one => added.has(one)).map(one => NewTag { sent: one, sent_by })
+  _ = tx.insert_all(access.writable_unlinked(), new)
+  due = tx.all<Int>("""
+    select own.number from unnest({ids}::text[]) with ordinality as given (id, place),
+      lateral (select number from {access.unlinked()} where patch = given.id offset 0) own
+    order by place, own.number
+    """)
+
+  try_each(edit tx, due)
 }
 
 // Takes patches that have just been recorded.
@@ -70,7 +74,7 @@ pub fn try_waiting(edit tx: Tx, ids: [Text]) { try_each(edit tx, naming(edit tx,
 
 // Takes a link that was made by hand, and the patches whose change it altered.
 pub fn follow_link(edit tx: Tx, link: Link, moved: [Text]) {
-  mark_linked(edit tx, [link.patch])
+  drop_linked(edit tx, [link.patch])
   try_each(edit tx, contradicting(edit tx, moved))
 }
 
@@ -81,23 +85,27 @@ fn contradicting(edit tx: Tx, moved: [Text]) -> List<Int> {
   for ids in moved.chunks(batch_size) {
     found.extend(naming(edit tx, ids))
     found.extend(tx.all<Int>("""
-      select number from {unlinked()} where patch = any({ids}) and why not in ('waiting', 'ambiguous')
+      select number from {access.unlinked()}
+      where patch = any({ids}) and why not in ('waiting', 'ambiguous')
       """))
   }
 
   found.into_list().sorted()
 }
 
-// Finds the unlinked tags whose hash fits one of these patches. One that's ambiguous always will
-// be.
+// Finds the unlinked tags whose hash fits one of these patches, apart from the ambiguous ones,
+// which will stay so. It only looks up hashes of the few sizes that are in use.
 fn naming(edit tx: Tx, ids: [Text]) -> List<Int> {
-  commits = ids.filter(id => names.is_commit_id(id))
+  (commits, unlinked) = (ids.filter(id => names.is_commit_id(id)), access.unlinked())
   if commits.is_empty() { return [] }
   tx.all<Int>("""
-    select found.number from (
-      select distinct left(id, size) as hash
-      from unnest({commits}::text[]) id, generate_series(7, 40) size) prefix,
-    lateral (select number from {unlinked()} where hash = prefix.hash and why <> 'ambiguous' offset 0) found
+    select found.number from generate_series(7, 40) as sizes (size),
+      lateral (select from {unlinked} where length(hash) = sizes.size order by hash limit 1) in_use,
+      lateral (
+        select distinct left(id, sizes.size) collate "C" as hash from unnest({commits}::text[]) id) prefix,
+      lateral (
+        select number from {unlinked}
+        where length(hash) = sizes.size and hash = prefix.hash and why <> 'ambiguous' offset 0) found
     """)
 }
 
@@ -120,7 +128,7 @@ data Pending is Row { number: Int, patch: Text, kind: Kind, hash: Text, sent_by:
 fn try_batch(edit tx: Tx, numbers: [Int]) -> List<Text> {
   pending = tx.all<Pending>("""
     select found.* from unnest({numbers}::bigint[]) with ordinality as given (number, place),
-      lateral (select * from {unlinked()} where tag.number = given.number offset 0) found
+      lateral (select * from {access.unlinked()} where number = given.number offset 0) found
     order by place
     """)
 
@@ -144,10 +152,10 @@ fn try_batch(edit tx: Tx, numbers: [Int]) -> List<Text> {
   }
 
   for why, given in reasons {
-    tx.execute("update {access.writable_tags()} set why = {why} where number = any({given})")
+    tx.execute("update {access.writable_unlinked()} set why = {why} where number = any({given})")
   }
 
-  mark_linked(edit tx, pending.map(tag => tag.patch))
+  drop_linked(edit tx, pending.map(tag => tag.patch))
   outcome.moved
 }
 
@@ -155,17 +163,21 @@ fn Pending.give(self, why: Why, edit reasons: Map<Why, List<Int>>) {
   if why != @why { reasons.get_or_insert(why, []).push(@number) }
 }
 
+// The patches whose id is 40 hex digits, and begins with `tag.hash`. All of those digits sort
+// before g, so an index on the id finds them.
+type Fits {}
+
+fn fits() -> sql.Fragment<Fits> {
+  "id >= tag.hash and id < tag.hash || 'g' and length(id) = 40 and id !~ '[^0-9a-f]'"
+}
+
 data Fitting is Row { hash: Text, ids: List<Text> }
 
-// Finds up to two patches that each hash fits. An id that goes on with a hex digit sorts before one
-// that goes on with g.
+// Finds up to two patches that each hash fits.
 fn load_fitting(edit tx: Tx, hashes: [Text]) -> Map<Text, List<Text>> {
   found = tx.all<Fitting>("""
-    select hash, array(
-      select id from {access.patches()}
-      where id >= given.hash and id < given.hash || 'g' and length(id) = 40 and id !~ '[^0-9a-f]'
-      order by id limit 2) as ids
-    from unnest({hashes}::text[]) as given (hash)
+    select hash, array(select id from {access.patches()} where {fits()} order by id limit 2) as ids
+    from unnest({hashes}::text[]) as tag (hash)
     """)
 
   Map.of(found, one => (one.hash, one.ids))
@@ -173,14 +185,13 @@ fn load_fitting(edit tx: Tx, hashes: [Text]) -> Map<Text, List<Text>> {
 
 // Takes each tag of these patches off the list if it has its link. Nothing else takes one off, so
 // none is lost.
-fn mark_linked(edit tx: Tx, ids: [Text]) {
+fn drop_linked(edit tx: Tx, ids: [Text]) {
   tx.execute("""
-    update {access.writable_tags()} set is_linked = true
-    where tag.patch = any({ids}) and not tag.is_linked and exists (
-      select from {access.links()}
-      where link.patch = tag.patch and link.kind = tag.kind
-        and link.target >= tag.hash and link.target < tag.hash || 'g'
-        and length(link.target) = 40 and link.target !~ '[^0-9a-f]'
-      offset 0)
+    delete from {access.writable_unlinked()} where number = any(array(
+      select number from {access.unlinked()} tag where patch = any({ids}) and exists (
+        select from (
+          select target as id from {access.links()}
+          where link.patch = tag.patch and link.kind = tag.kind) linked
+        where {fits()} offset 0)))
     """)
 }

@@ -1,5 +1,6 @@
 """Runs the built program for a script, which is given PROGRAM, PORT and an empty DATABASE_URL."""
 import contextlib
+import hashlib
 import http.client
 import json
 import os
@@ -24,6 +25,19 @@ def call(method, path, body=None, expect=200, **options):
     status, reply = send(method, path, body, **options)
     assert status == expect, (method, path[:80], status, str(reply)[:200])
     return reply
+
+
+def commit_id(name, number):
+    return hashlib.sha1(f"{name} {number}".encode()).hexdigest()
+
+
+def commit(id, lines=()):
+    return {"id": id, "message": "subsystem: the subject of a commit\n\n" + "\n".join(lines)}
+
+
+def send_commits(commits, **fields):
+    """It should take a few seconds. This leaves room for a busy machine."""
+    return call("POST", "/commits", {"commits": commits, **fields}, timeout=20)
 
 
 def sql(statements):

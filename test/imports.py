@@ -1,0 +1,82 @@
+#!/usr/bin/env python3
+"""The largest imports take a few seconds, whatever their links are and however many come at once."""
+import json
+import random
+from concurrent.futures import ThreadPoolExecutor
+
+from service import call, commit, commit_id, running, send, send_commits, sql, timed
+
+
+def unlinked():
+    tags, query = [], ""
+    while True:
+        page = call("GET", f"/unlinked{query}")
+        tags += page["items"]
+        if "next" not in page:
+            return tags
+        query = f"?after={page['next']}"
+
+
+def link_count(commits):
+    ids = ",".join(one["id"] for one in commits)
+    return int(sql(f"select count(*) from link where patch = any('{{{ids}}}')"))
+
+
+def chain(name, size):
+    """Each commit copies the one two before it, and fixes four that don't make its change."""
+    def tags(n):
+        links = [("commit {} upstream.", 2)] + [("Fixes: {}", back) for back in (1, 3, 5, 7)]
+        return [form.format(commit_id(name, n - back)[:12]) for form, back in links if n >= back]
+    return [commit(commit_id(name, n), tags(n)) for n in range(size)]
+
+
+with running(), ThreadPoolExecutor(8) as pool:
+    for name in ["old", "wide"]:
+        call("POST", "/branches", {"name": name}, 201)
+
+    with timed("link 2,000 tags that waited for one commit"):
+        fixes = [commit(commit_id("fix", n), ["Fixes: " + "f" * 12]) for n in range(2000)]
+        for batch in [fixes[:1000], fixes[1000:]]:
+            assert len(send_commits(batch)["unlinked"]) == 1000
+        assert [tag["patch"] for tag in unlinked()] == [fix["id"] for fix in fixes]
+        send_commits([commit("f" * 40)], branch="old")
+        assert unlinked() == [] and len(call("GET", "/branches/old/missing")["missing"]) == 2000
+
+    with timed("send 8 MiB, of commits and then of lines"):
+        log = chain("large", 1000)
+        for one in log:
+            one["message"] = "\N{PENGUIN}" * 660 + one["message"]
+        room = (8 << 20) - len(json.dumps({"commits": log, "branch": "wide"}))
+        log[0]["message"] += "x" * room
+        assert send_commits(log, branch="wide") == {"recorded": 1000, "applied": 1000, "unlinked": []}
+        assert link_count(log) == 4982
+        send_commits([commit("1" * 40, [""] * 4_190_000)])
+        send_commits([commit("2" * 40, ["Fixes: fffffff"] * 524_000)])
+        many = commit("3" * 40, [f"Fixes: {n:07}" for n in range(524_000)])
+        call("POST", "/commits", {"commits": [many]}, 400)
+
+    with timed("send a chain of 3,000, newest first"):
+        log = chain("backward", 3000)[::-1]
+        for start in range(0, 3000, 1000):
+            send_commits(log[start:start + 1000])
+        assert link_count(log) == 14982 and unlinked() == []
+
+    with timed("race a shuffled chain in eight calls"):
+        log = chain("raced", 8000)
+        random.Random(1).shuffle(log)
+        calls = [{"commits": log[start:start + 1000]} for start in range(0, 8000, 1000)]
+        assert [status for status, _ in pool.map(lambda body: send("POST", "/commits", body), calls)] == [200] * 8
+        assert link_count(log) == 39982 and unlinked() == []
+
+    with timed("send 5,000 tags that would each close a circle"):
+        ahead = [[f"Fixes: {commit_id('raced', 7999 - n - k)}" for k in range(5)] for n in range(1000)]
+        reply = send_commits([commit(commit_id("raced", n), ahead[n]) for n in range(1000)])
+        assert [tag["why"] for tag in reply["unlinked"]] == ["circular"] * 5000
+
+    with timed("link 12,000 tags that waited for a patch that's recorded by hand"):
+        copies = [commit(commit_id("copy", n), ["commit eeeeeee upstream"]) for n in range(12000)]
+        for start in range(0, 12000, 1000):
+            send_commits(copies[start:start + 1000])
+        call("POST", "/patches", {"id": "e" * 40, "subject": "S"}, 201)
+        assert len(call("GET", "/patches/" + "e" * 40)["copied_by"]) == 12000
+        assert len(unlinked()) == 5000
