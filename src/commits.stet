@@ -2,7 +2,9 @@
 import error
 import json { Json }
 import server/db { Tx }
-import server/http { MaybeStaff }
+import server/http { MaybeStaff, Request }
+import server/repeats
+import server/slots
 import server/verbs { Verbs }
 import ./applied
 import ./branches
@@ -14,7 +16,7 @@ import ./tags { Sent, Unlinked }
 
 pub fn add_routes(edit router: http.Router<Text>) {
   router.with(http.Options { ..tags.limits, max_body: 8 << 20 }, group => {
-    group.change("POST /commits", add_commits)
+    group.write("POST /commits", add_commits)
   })
 }
 
@@ -27,23 +29,56 @@ type Commits = List<Commit> where 1 <= it.size <= 1000
 data Log is Json { commits: Commits, branch: BranchName? = none }
 data Imported is Json { recorded: Int, applied: Int, unlinked: List<Unlinked> }
 
-fn add_commits(user: MaybeStaff<Text>, edit tx: Tx, log: Log) -> Imported {
+// Two imports at once always conflict, so all but one would be run again, and some until they got
+// 503. They take turns before they begin their transactions, which a `change` route can't do.
+fn add_commits(user: MaybeStaff<Text>, request: Request, log: Log) -> Imported {
+  contents = log.contents()
+  key = request.header("idempotency-key").map(text => {
+    repeats.key(request, whose: user.caller.id, text, compared: log)
+  })
+
+  outcome = slots.run_when_free("imports", () => 1, tags.time_limit, () => {
+    db.transaction(tx => tx.once(key, same => save(edit same, user, contents, log.branch)))
+  }) else fail error.new(504, "The import ran out of time before its turn came.")
+
+  match take outcome {
+    :first(imported) | :repeat(imported) => imported
+    :different => fail error.conflict("That key was for another request.", code: "key_reused")
+    :running => fail repeats.still_running()
+  }
+}
+
+// Each commit and each tag is in here once, in the order that it first came.
+data Contents { subjects: Map<Text, Text>, tags: List<Sent> }
+
+fn Log.contents(self) -> Contents {
   var subjects = Map<Text, Text>(), sent = Set<Sent>()
-  for commit in log.commits {
+  for commit in @commits {
     _ = subjects.get_or_insert(commit.id, messages.subject_of(commit.message) else commit.id)
-    for tag in messages.tags_in(commit.message) { sent.add(Sent { patch: commit.id, tag }) }
-    if sent.size > max_tags {
-      fail error.with_field(error.bad_request("A call has at most {max_tags} tags."), "commits")
+    for tag in messages.tags_in(commit.message) {
+      sent.add(Sent { patch: commit.id, tag })
+      if sent.size > max_tags {
+        fail error.with_field(error.bad_request("A call has at most {max_tags} tags."), "commits")
+      }
     }
   }
 
-  ids = subjects.keys()
+  Contents { subjects, tags: sent.into_list() }
+}
+
+fn save(
+  edit tx: Tx,
+  user: MaybeStaff<Text>,
+  contents: Contents,
+  branch_name: BranchName?,
+) -> Imported {
   database.prefer_indexes(edit tx)
-  branch = log.branch.map(name => find_branch(edit tx, user, name))
-  recorded = patches.add_new(edit tx, user, subjects)
+  ids = contents.subjects.keys()
+  branch = branch_name.map(name => find_branch(edit tx, user, name))
+  recorded = patches.add_new(edit tx, user, contents.subjects)
   entries = if branch is some(id) { applied.add_new(edit tx, user, id, ids) } else { 0 }
   tags.try_waiting(edit tx, recorded)
-  tags.add(edit tx, user, ids, sent.into_list())
+  tags.add(edit tx, user, ids, contents.tags)
   Imported { recorded: recorded.size, applied: entries, unlinked: tags.unlinked_of(edit tx, ids) }
 }
 

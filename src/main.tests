@@ -736,6 +736,20 @@ test "a log that's sent twice at once is recorded and applied once" {
   })
 }
 
+test "a log that's sent again under its key gets the reply that was lost" {
+  with_branches("a", ann => {
+    (retrying, log) = (ann.with_header("idempotency-key", "k"), [commit("b", ["Fixes: a*12"])])
+    _ = simulate(only: [:lost_reply], () => post_commits(retrying, log, "old"))
+    kill()
+    start([])
+    reply = post_commits(retrying, log, "old")
+    expect counts(reply) == "1 recorded, 1 applied" and reply.int_at("unlinked.size") == 1
+    expect refusal(post_commits(retrying, log, "new")) == "409 key_reused"
+    expect counts(post_commits(admin().with_header("idempotency-key", "k"), log, "new"))
+      == "0 recorded, 1 applied"
+  })
+}
+
 // ## Tags
 
 // Such as "b*40 fixes a*12 waiting, c*40 fixes b*12 circular", but written out.

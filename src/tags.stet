@@ -5,9 +5,8 @@ import sql { Row }
 import server/db { Page, Tx }
 import server/http { MaybeStaff, SignedIn }
 import server/owned
-import server/row_ids { Id }
 import server/verbs { Verbs }
-import ./access { Patches }
+import ./access
 import ./contradictions { Contradiction }
 import ./links { Kind, Link, OwnedLink }
 import ./messages { Tag }
@@ -16,7 +15,8 @@ import ./names
 pub fn add_routes(edit router: http.Router<Text>) { router.query("GET /unlinked", list_unlinked) }
 
 // For a route that may try tags. Any number of them may be waiting, and they mustn't make it fail.
-pub const limits = http.Options { cpu: 3s, memory: 1 << 30, time_limit: 20m }
+pub const limits = http.Options { cpu: 3s, memory: 1 << 30, time_limit }
+pub const time_limit = 20m
 
 pub type Why = waiting | ambiguous | circular | two_changes | fixes_itself
 pub Why is Json
@@ -29,9 +29,8 @@ table why_refused(contradiction: Contradiction) -> Why {
 }
 
 // Tags are numbered in the order that they were first read.
-pub data Unlinked is Row { number: Int = 0, patch: Id<Patches>, kind: Kind, hash: Text, why: Why }
+pub data Unlinked is Row { number: Int = 0, patch: Text, kind: Kind, hash: Text, why: Why }
 pub Unlinked is Json { skip number }
-pub Unlinked is row_ids.Searchable { skip number }
 
 fn list_unlinked(_: SignedIn<Text>, edit tx: Tx, paging: owned.Wanted<1000>) -> Page<Unlinked> {
   tx.page<Unlinked>(access.unlinked(), "number", paging.page())

@@ -4,7 +4,7 @@ import json
 import random
 from concurrent.futures import ThreadPoolExecutor
 
-from service import call, commit, commit_id, running, send, send_commits, sql, timed
+from service import call, commit, commit_id, running, send_commits, sql, timed
 
 
 def unlinked():
@@ -30,7 +30,7 @@ def chain(name, size):
     return [commit(commit_id(name, n), tags(n)) for n in range(size)]
 
 
-with running(), ThreadPoolExecutor(8) as pool:
+with running(), ThreadPoolExecutor(20) as pool:
     for name in ["old", "wide"]:
         call("POST", "/branches", {"name": name}, 201)
 
@@ -61,11 +61,11 @@ with running(), ThreadPoolExecutor(8) as pool:
             send_commits(log[start:start + 1000])
         assert link_count(log) == 14982 and unlinked() == []
 
-    with timed("race a shuffled chain in eight calls"):
+    with timed("race a shuffled chain in twenty calls"):
         log = chain("raced", 8000)
         random.Random(1).shuffle(log)
-        calls = [{"commits": log[start:start + 1000]} for start in range(0, 8000, 1000)]
-        assert [status for status, _ in pool.map(lambda body: send("POST", "/commits", body), calls)] == [200] * 8
+        calls = [{"commits": log[start:start + 400]} for start in range(0, 8000, 400)]
+        list(pool.map(lambda body: call("POST", "/commits", body, timeout=120), calls))
         assert link_count(log) == 39982 and unlinked() == []
 
     with timed("send 5,000 tags that would each close a circle"):
@@ -77,6 +77,13 @@ with running(), ThreadPoolExecutor(8) as pool:
         copies = [commit(commit_id("copy", n), ["commit eeeeeee upstream"]) for n in range(12000)]
         for start in range(0, 12000, 1000):
             send_commits(copies[start:start + 1000])
-        call("POST", "/patches", {"id": "e" * 40, "subject": "S"}, 201)
+
+        # Meanwhile, other writes keep coming.
+        waking = pool.submit(call, "POST", "/patches", {"id": "e" * 40, "subject": "S"}, 201)
+        latest = "f" * 40
+        while not waking.done():
+            patch = {"id": commit_id("after", latest), "subject": "S", "fixes": [latest]}
+            latest = call("POST", "/patches", patch, 201)["id"]
+        waking.result()
         assert len(call("GET", "/patches/" + "e" * 40)["copied_by"]) == 12000
         assert len(unlinked()) == 5000
