@@ -59,15 +59,14 @@ fn add_entries(
 
 // Adds each of these patches that the history doesn't list yet, at its end. Returns how many.
 pub fn add_new(edit tx: Tx, user: MaybeStaff<Text>, branch: Int, ids: [Text]) -> Int {
-  // `offset 0` has this look up each patch, and never search the whole history for one.
-  new = tx.all<Text>("""
-    select id from unnest({ids}::text[]) with ordinality as given (id, place)
-    where not exists (
-      select from (select branch from {access.histories()} where patch = given.id offset 0) entry
-      where branch = {branch} offset 0)
-    order by place
-    """)
+  // Postgres may search the whole history, and only hashes the ids if it plans with them in hand.
+  tx.execute("select set_config('plan_cache_mode', 'force_custom_plan', true)")
+  listed = Set.of(
+    tx.all<Text>("select distinct patch from {access.history(branch)} where patch = any({ids})")
+  )
 
+  tx.execute("select set_config('plan_cache_mode', 'auto', true)")
+  new = ids.filter(id => not listed.has(id))
   if new.is_empty() { return 0 }
   insert(edit tx, user, branch, new, before: none).size
 }

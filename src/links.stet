@@ -95,9 +95,9 @@ fn load_nearby(edit tx: Tx, new: [Link]) -> Nearby {
     select distinct fixer.base, fixer.is_reversal,
       fixed.base as cause, fixed.is_reversal as cause_is_reversal
     from {patches} fixer,
-      lateral (select * from {access.links()} where patch = fixer.id and kind = 'fixes' offset 0) fix,
+      lateral (select * from {access.links()} where patch = fixer.id offset 0) fix,
       lateral (select * from {patches} where id = fix.target offset 0) fixed
-    where fixer.base = any({stored.map(patch => patch.change.base)})
+    where fixer.base = any({stored.map(patch => patch.change.base)}) and fix.kind = 'fixes'
     """)
 
   Nearby {

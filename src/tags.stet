@@ -183,14 +183,16 @@ fn load_fitting(edit tx: Tx, hashes: [Text]) -> Map<Text, List<Text>> {
 }
 
 // Takes each tag of these patches off the list if it has its link. Nothing else takes one off, so
-// none is lost.
+// none is lost. Comparing whole keys keeps Postgres from going through all that name one target.
 fn drop_linked(edit tx: Tx, ids: [Text]) {
   tx.execute("""
     delete from {access.writable_unlinked()} where number = any(array(
       select number from {access.unlinked()} tag where patch = any({ids}) and exists (
         select from (
           select target as id from {access.links()}
-          where link.patch = tag.patch and link.kind = tag.kind) linked
+          where (link.patch, link.kind, link.target) >= (tag.patch, tag.kind, tag.hash)
+            and (link.patch, link.kind, link.target) < (tag.patch, tag.kind, tag.hash || 'g')
+          offset 0) linked
         where {fits()} offset 0)))
     """)
 }

@@ -34,6 +34,9 @@ with running(), ThreadPoolExecutor(20) as pool:
     for name in ["old", "wide"]:
         call("POST", "/branches", {"name": name}, 201)
 
+    # Postgres now takes the tables for empty, and may plan for that while they grow.
+    sql("analyze patch, link, tag, unlinked, branch, applied")
+
     with timed("link 2,000 tags that waited for one commit"):
         fixes = [commit(commit_id("fix", n), ["Fixes: " + "f" * 12]) for n in range(2000)]
         for batch in [fixes[:1000], fixes[1000:]]:
@@ -54,6 +57,14 @@ with running(), ThreadPoolExecutor(20) as pool:
         send_commits([commit("2" * 40, ["Fixes: fffffff"] * 524_000)])
         many = commit("3" * 40, [f"Fixes: {n:07}" for n in range(524_000)])
         call("POST", "/commits", {"commits": [many]}, 400)
+
+    with timed("send one commit with 5,000 tags, of which 3,000 have a patch"):
+        named = [one["id"] for one in fixes + log] + [commit_id("later", n) for n in range(2000)]
+        reply = send_commits([commit("4" * 40, [f"Fixes: {id}" for id in named])])
+        assert [tag["hash"] for tag in reply["unlinked"]] == named[3000:]
+        for start in [3000, 4000]:
+            send_commits([commit(id) for id in named[start:start + 1000]])
+        assert unlinked() == []
 
     with timed("send a chain of 3,000, newest first"):
         log = chain("backward", 3000)[::-1]
