@@ -1,5 +1,6 @@
 // Finds which of some new links would contradict the records. Each is judged by what's stored, and
 // by those before it that were accepted, so thousands need no more statements than one does.
+import bitset { BitSet }
 import graph { Graph }
 import ./changes { Change }
 import ./links { Link }
@@ -20,11 +21,19 @@ pub data Nearby {
 
 // Has an answer for each link, which is none if it's accepted.
 pub fn find(new: [Link], nearby: Nearby) -> List<Contradiction?> {
-  var order = Order.of(nearby.paths, new), effects = Effects.of(nearby.changes, nearby.fixes)
+  var below = links_below(new, nearby.paths), effects = Effects.of(nearby.changes, nearby.fixes)
   var found = List<Contradiction?>()
-  for link in new {
-    answer: Contradiction? = if order.is_circular(link) { :circular } else { effects.add(link) }
-    if answer is none { order.add(link) }
+  for at, link in new {
+    answer: Contradiction? = if below[at].has(at) { :circular } else { effects.add(link) }
+
+    // Whatever leads to an accepted link now leads on from it, as in Warshall's algorithm.
+    if answer is none {
+      onward = copy below[at]
+      for edit later in below[at + 1..] {
+        if later.has(at) { later.add_all(onward) }
+      }
+    }
+
     found.push(answer)
   }
 
@@ -38,40 +47,27 @@ fn number(edit numbers: Numbers, id: Str) -> Int { numbers.get_or_insert(id, num
 
 // ## Which patch comes after which
 
-type Order {
-  numbers: Numbers,
-  targets: List<List<Int>>,
+// For each new link, finds the new links whose patch is its target, or is where stored links lead
+// from there. One pass over the stored links does that for 64 of them, however long the chains are.
+fn links_below(new: [Link], stored: [Link]) -> List<BitSet> {
+  var numbers = Numbers()
+  (ends, edges) = (numbered(new, edit numbers), numbered(stored, edit numbers))
+  known = Graph.from_edges(numbers.size, edges) else panic("each end has a number")
+  components = known.strongly_connected_components()
 
-  // What the circles would be if every new link were accepted. No search needs to leave one.
-  circles: graph.Components,
-}
-
-fn Order.of(stored: [Link], new: [Link]) -> Order {
-  var numbers = Numbers(), edges = List<(Int, Int)>()
-  for link in stored + new {
-    edges.push((number(edit numbers, link.patch), number(edit numbers, link.target)))
+  var below = List.filled(new.size, List<u64>())
+  for group in ends.chunks(64) {
+    var bits = List.filled(numbers.size, u64(0))
+    for at, (patch, _) in group { bits[patch] |= u64(1) << at }
+    gathered = known.gather_bits(components, bits)
+    for at, (_, target) in ends { below[at].push(gathered[target]) }
   }
 
-  whole = Graph.from_edges(numbers.size, edges) else panic("each end has a number")
-  var targets = List.filled(numbers.size, List<Int>())
-  for (patch, target) in edges[..stored.size] { targets[patch].push(target) }
-  Order { numbers, targets, circles: whole.strongly_connected_components() }
+  below.map(words => BitSet.of_words(words))
 }
 
-fn Order.add(edit self, link: Link) { @targets[@numbers[link.patch]].push(@numbers[link.target]) }
-
-// Whether links of any kind lead from its target to its patch, or they're the same.
-fn Order.is_circular(self, link: Link) -> Bool {
-  goal = @numbers[link.patch]
-  var to_visit: List<Int> = [@numbers[link.target]], is_seen = List.filled(@targets.size, false)
-  while to_visit.pop() is some(patch) {
-    if patch == goal { return true }
-    if is_seen[patch] or @circles.labels[patch] != @circles.labels[goal] { continue }
-    is_seen[patch] = true
-    to_visit.extend(@targets[patch])
-  }
-
-  false
+fn numbered(some_links: [Link], edit numbers: Numbers) -> List<(Int, Int)> {
+  some_links.map(link => (number(edit numbers, link.patch), number(edit numbers, link.target)))
 }
 
 // ## Which change each patch makes

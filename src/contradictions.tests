@@ -34,6 +34,19 @@ test "many links at once get the answers that the model gives them one by one" {
   }
 }
 
+test "of a long circle's links, the last to come is refused, however many are stored" {
+  var rng = random.new(each(0..5))
+  var circle = List.filled_by(200, at => {
+    Link { patch: "{at}", kind: :fixes, target: "{(at + 1) % 200}" }
+  })
+
+  rng.shuffle(edit circle)
+  stored = each(0, 71, 136, 199)
+  nearby = Nearby { ..all_of(Model { patch_count: 200 }), paths: copy circle[..stored] }
+  expect find(circle[stored..], nearby)
+    == List.filled<Contradiction?>(199 - stored, none) + [some(Contradiction.circular)]
+}
+
 test "a reversal that was stored as its own fix only stops the copies that would carry another" {
   // 1 and 2 both undo 0, and 4 undoes 3.
   var records = Model { patch_count: 6 }
