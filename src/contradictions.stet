@@ -113,6 +113,8 @@ fn Effects.add(edit self, link: Link) -> Contradiction? {
 // If a change were its own fix, every branch with the bug would seem to have its repair, and would
 // never be told. One that an earlier build left like that takes no new link.
 fn Effects.add_fix(edit self, repair: Effect, cause: Effect) -> Contradiction? {
+  claim if result is none { repair != cause } else { identical(self, old self) }
+
   if repair == cause or @fixes.has((repair, repair)) { return :fixes_itself }
   @fixes.push((repair, cause))
   none
@@ -121,6 +123,14 @@ fn Effects.add_fix(edit self, repair: Effect, cause: Effect) -> Contradiction? {
 // Has `patch` make the effect `to`. Only a base can take on another effect, and it carries along
 // all that's derived from it.
 fn Effects.derive(edit self, patch: Int, to: Effect) -> Contradiction? {
+  claim if result is none { @made[patch] == to } else { identical(self, old self) }
+
+  // No repair comes to make the same change as its cause.
+  claim @fixes.size == (old @fixes).size
+  claim every at, fix in old @fixes {
+    if fix.0 != fix.1 { @fixes[at].0 != @fixes[at].1 }
+  }
+
   from = @made[patch]
   if from != to and from.base != patch { return :two_changes }
 

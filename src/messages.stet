@@ -42,6 +42,11 @@ pub fn tags_in(message: Str) -> List<Tag> {
 const hex_digits = ascii_set("0123456789abcdefABCDEF")
 
 fn tag_on(line: Str) -> Tag? {
+  // Each hash is looked up by its size and its digits, so no other would ever be linked.
+  claim if result is some(tag) {
+    7 <= tag.hash.size <= 40 and every digit in tag.hash.bytes { digit is '0'..='9' | 'a'..='f' }
+  }
+
   for form in Form.all {
     start = skip_words(line, 0, form.before) else continue
     end = line.skip(start, hex_digits)
