@@ -76,3 +76,5 @@
   a patch that fits is recorded, and when a new link, even one made by hand, alters the change that
   either of its ends makes. Retracting a link tries no tags.
 - A hash of another length is another tag, so it can make a link again that was retracted.
+- An import that keeps conflicting with other writes makes them wait, for up to ten seconds. A call
+  that needs longer, as to link over 30,000 waiting tags, may get 503 if those writes never let up.
