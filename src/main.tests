@@ -15,6 +15,7 @@ import ./helpers {
 import ./drawn { patch_count }
 import ./model { Model, Write }
 import ./tag_model { Importer }
+import ./trees
 
 with scenarios
 
@@ -1329,6 +1330,25 @@ test "tags that agree give the same links, however they're ordered, split, repea
     }
 
     expect_imported(records, records.patches())
+    expect unlinked() == ""
+  })
+}
+
+test "a stable branch's log is imported as what the branch did, whichever log comes first" {
+  set_time_limit(5m)
+  var rng = random.new(each(0..12))
+  expected = trees.draw(edit rng, 12)
+  var mainline = copy expected.mainline
+  rng.shuffle(edit mainline)
+  sent_first = each(mainline.size, 0, mainline.size / 2)
+  with_branches("x", ann => {
+    if sent_first > 0 { _ = post_commits(ann, mainline[..sent_first]) }
+    for log in expected.stable.chunks(1 + rng.below(12)) { _ = post_commits(ann, log, "old") }
+    _ = post_commits(ann, mainline)
+
+    expect missing_from("old") == expected.missing().join(" ")
+    expect texts_of("select concat_ws(' ', patch, kind, target) from link").sorted()
+      == expected.links.sorted()
     expect unlinked() == ""
   })
 }
