@@ -1,8 +1,7 @@
 # Notes
 
 ## Open questions
-- **Should a hash fit a patch that was recorded by hand with capitals in its id?** Today only ids of 40
-  lower-case hex digits fit. Otherwise such a patch would make every tag for its commit ambiguous.
+None.
 
 ## Rules that must always hold
 1. My branch is flagged only for a bug whose cause is in effect on it. Any other repair on my list
@@ -26,6 +25,10 @@
 13. No tag is lost: each has become a link, or is listed as unlinked with its reason.
 14. Unless tags contradict each other or the records, or a hash fits two patches, I get the same links
     however the commits are ordered, split into calls, repeated or raced.
+15. Once a backport and its revert ("This reverts commit X which is", then "commit Y upstream") are
+    imported, the patch counts as absent from my branch, whichever log came first.
+16. A backport of a mainline revert is recorded as a copy of that revert, unless its tag is a
+    `commit HASH upstream` below the revert's, with no blank line between.
 
 ## Other rules
 - A link has to name recorded patches. Outside a tag, ids are compared exactly, so a short hash isn't

@@ -1283,10 +1283,10 @@ test "lists keep what order they can, where copies make changes fix each other i
   })
 }
 
-fn commits_with(patches: [Int], tags: [tag_model.Tag]) -> List<Commit> {
+fn commits_with(patches: [Int], lines: [tag_model.Line]) -> List<Commit> {
   patches.map(patch => {
-    lines = tags.filter(tag => tag.patch == patch).map(tag => tag.line())
-    Commit { id: tag_model.id(patch), message: "About {patch}\n\n{lines.join("\n")}" }
+    own = lines.filter(line => line.tag.patch == patch).map(line => line.written())
+    Commit { id: tag_model.id(patch), message: "About {patch}\n\n{own.join("\n")}" }
   })
 }
 
@@ -1314,14 +1314,15 @@ test "tags that agree give the same links, however they're ordered, split, repea
     if write is not :retract(_) { _ = records.write(write) }
   }
 
-  var tags = records.links.map(link => {
-    tag_model.Tag { patch: link.patch, kind: link.kind, hash: tag_model.id(link.target) }
+  var lines = records.links.map(link => {
+    tag = tag_model.Tag { patch: link.patch, kind: link.kind, hash: tag_model.id(link.target) }
+    tag_model.Line { tag, follows_blank: link.kind == :copies }  // So each of them is a tag.
   })
 
   var order = records.patches() + List.filled_by(4, _ => rng.below(records.patch_count))
-  rng.shuffle(edit tags)
+  rng.shuffle(edit lines)
   rng.shuffle(edit order)
-  calls = order.chunks(1 + rng.below(6)).map(patches => commits_with(patches, tags))
+  calls = order.chunks(1 + rng.below(6)).map(patches => commits_with(patches, lines))
   with_server(() => {
     clients = [add_member("ann"), add_member("bo"), admin()]
     for raced in calls.chunks(1 + rng.below(3)) {
@@ -1356,7 +1357,7 @@ test "a stable branch's log is imported as what the branch did, whichever log co
 test "careless tags, and links made or retracted by hand, end as they do in a plain model" {
   set_time_limit(5m)
   var rng = random.new(each(0..24)), expected = Importer { records: Model { patch_count } }
-  tags = List.filled_by(36, _ => tag_model.any_tag(edit rng, patch_count))
+  lines = List.filled_by(36, _ => tag_model.any_line(edit rng, patch_count))
   with_server(() => {
     clients = [admin(), add_member("ann"), add_member("bo")]
     for _ in 0..24 {
@@ -1378,8 +1379,8 @@ test "careless tags, and links made or retracted by hand, end as they do in a pl
         }
         else => {
           patches = List.filled_by(1 + rng.below(3), _ => rng.below(patch_count))
-          reply = post_commits(clients[sender], commits_with(patches, tags))
-          expected.send(sender + 1, patches, tags)
+          reply = post_commits(clients[sender], commits_with(patches, lines))
+          expected.send(sender + 1, patches, lines)
           own = expected.unlinked()
             .filter(tag => { patches.any(patch => tag.starts_with(tag_model.id(patch))) })
 

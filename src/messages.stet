@@ -35,19 +35,37 @@ table Form      | kind: Kind | before: Str                   | after: Str {
 // In the order that they're to be read.
 pub fn tags_in(message: Str) -> List<Tag> {
   body = message.cut('\n').1 else return []
-  found = body.split('\n').filter_map(line => tag_on(line))
+  var found = List<Tag>(), is_below_revert = false
+  for line in body.split('\n') {
+    if is_below_revert and ends_paragraph(line) { is_below_revert = false }
+    tag = tag_on(line, is_below_revert) else continue
+    if tag.kind == :undoes { is_below_revert = true }
+    found.push(tag)
+  }
+
   [Kind.copies, :undoes, :fixes].flat_map(kind => found.filter(tag => tag.kind == kind))
+}
+
+const spaces_and_tabs = ascii_set(" \t")
+
+// `is_blank` would also take other kinds of space.
+fn ends_paragraph(line: Str) -> Bool {
+  line.trim_suffix("\r").trim_chars(spaces_and_tabs).is_empty()
 }
 
 const hex_digits = ascii_set("0123456789abcdefABCDEF")
 
-fn tag_on(line: Str) -> Tag? {
+fn tag_on(line: Str, is_below_revert: Bool) -> Tag? {
   // Each hash is looked up by its size and its digits, so no other would ever be linked.
   claim if result is some(tag) {
     7 <= tag.hash.size <= 40 and every digit in tag.hash.bytes { digit is '0'..='9' | 'a'..='f' }
   }
 
   for form in Form.all {
+    // Stable trees write "This reverts commit X which is", and then "commit Y upstream". There, Y
+    // is what X copies, and not what the revert does.
+    if is_below_revert and form == :upstream { continue }
+
     start = skip_words(line, 0, form.before) else continue
     end = line.skip(start, hex_digits)
     if 7 <= end - start <= 40

@@ -55,8 +55,45 @@ test "tags are read by kind, and then from the top" {
     "This reverts commit 3333333",
     "(cherry picked from commit 5555555)",
     "Fixes: 1111111",
+    "",
     "commit 4444444 upstream",
   ]) == "copies 5555555, copies 4444444, undoes 3333333, fixes 2222222, fixes 1111111"
+}
+
+const revert_line: Str = "This reverts commit 1111111 which is"
+const upstream_line: Str = "commit aaaaaaa upstream."
+
+test "below a revert, only a blank line makes `commit HASH upstream` a tag again" {
+  ending = each("", "\r")
+  for blank in ["", " ", "\t", " \t "] {
+    expect read([revert_line, upstream_line, "{blank}{ending}", "commit bbbbbbb upstream"])
+      == "copies bbbbbbb, undoes 1111111"
+  }
+
+  for line in ["x", " x ", "\u{a0}", "\u{200b}", "\u{c}", "\r ", "\r\r", upstream_line] {
+    expect read([revert_line, "{line}{ending}", upstream_line]) == "undoes 1111111"
+  }
+}
+
+test "the other forms are read below a revert, and don't end its paragraph" {
+  (line, expected) = each(
+    ("[ Upstream commit 2222222 ]", "copies 2222222, undoes 1111111"),
+    ("(cherry picked from commit 2222222)", "copies 2222222, undoes 1111111"),
+    ("This reverts commit 2222222", "undoes 1111111, undoes 2222222"),
+    ("Fixes: 2222222", "undoes 1111111, fixes 2222222"),
+  )
+
+  expect read([revert_line, line, upstream_line]) == expected
+}
+
+test "each revert's tag hides the lines below it, and nothing else does" {
+  expect read([revert_line, "", "THIS  reverts commit 2222222", upstream_line])
+    == "undoes 1111111, undoes 2222222"
+  expect read([upstream_line, revert_line, upstream_line]) == "copies aaaaaaa, undoes 1111111"
+  expect read(["Fixes: 1111111", upstream_line]) == "copies aaaaaaa, fixes 1111111"
+  expect read([each(" {revert_line}", "This reverts commit 111111"), upstream_line])
+    == "copies aaaaaaa"
+  expect tags_in("{revert_line}\n{upstream_line}") == [Tag { kind: :copies, hash: "aaaaaaa" }]
 }
 
 test "any text can be a message" (text: Text) {

@@ -7,18 +7,37 @@ pub fn id(patch: Int) -> Text { "{patch % 10}".repeat(39) + patch.hex(1) }
 
 pub data Tag { patch: Int, kind: Kind, hash: Text }
 
-pub fn Tag.line(self) -> Text {
-  match @kind {
-    :copies => "commit {@hash} upstream."
-    :undoes => "This reverts commit {@hash}."
-    :fixes => "Fixes: {@hash}"
+// A line of the message of `tag.patch`, which looks like that tag.
+pub data Line { tag: Tag, follows_blank: Bool }
+
+pub fn Line.written(self) -> Text {
+  gap: Str = if @follows_blank { "\n" } else { "" }
+  match @tag.kind {
+    :copies => "{gap}commit {@tag.hash} upstream."
+    :undoes => "{gap}This reverts commit {@tag.hash}."
+    :fixes => "{gap}Fixes: {@tag.hash}"
   }
 }
 
+// A copy's line isn't a tag if a revert's is above it, with no blank line between them.
+fn tags_of(patch: Int, lines: [Line]) -> List<Tag> {
+  own = lines.filter(line => line.tag.patch == patch)
+  var tags = List<Tag>()
+  for at, line in own {
+    top = own[..at + 1].find_last_where(above => above.follows_blank) else 0
+    if line.tag.kind != :copies or own[top..at].all(above => above.tag.kind != :undoes) {
+      tags.push(line.tag)
+    }
+  }
+
+  tags
+}
+
 // Most of them name a patch by its whole id, which nothing else fits.
-pub fn any_tag(edit rng: Rng, count: Int) -> Tag {
+pub fn any_line(edit rng: Rng, count: Int) -> Line {
   hash = id(rng.below(count))[..if rng.below(3) == 0 { 7 } else { 40 }]
-  Tag { patch: rng.below(count), kind: Kind.all[rng.below(3)], hash }
+  tag = Tag { patch: rng.below(count), kind: Kind.all[rng.below(3)], hash }
+  Line { tag, follows_blank: rng.below(2) == 0 }
 }
 
 // `why` is none once it's linked.
@@ -31,13 +50,13 @@ pub data Importer {
   owners: Map<Link, Int> = Map(),
 }
 
-// A commit's message has all of its tags that are in `tags`, in that order.
-pub fn Importer.send(edit self, sender: Int, commits: [Int], tags: [Tag]) {
+// A commit's message has all of its lines that are in `lines`, in that order.
+pub fn Importer.send(edit self, sender: Int, commits: [Int], lines: [Line]) {
   @record(commits)
   var due = List<Tag>()
   for patch in commits {
     for kind in [Kind.copies, :undoes, :fixes] {
-      for tag in tags.filter(tag => tag.patch == patch and tag.kind == kind) {
+      for tag in tags_of(patch, lines).filter(tag => tag.kind == kind) {
         if not @kept.any(kept => kept.tag == tag) { @kept.push(Kept { tag, sender, why: "new" }) }
       }
     }
