@@ -1072,6 +1072,38 @@ test "a stable revert waits for its backport, and isn't linked to the original m
   })
 }
 
+// With this blank line, the revert stores the two tags that earlier builds read without one.
+fn misread_log() -> List<Commit> {
+  [stable_log()[0], commit("2", ["This reverts commit 1*40 which is", "", "commit a*40 upstream."])]
+}
+
+test "a revert that was imported as a copy is mended by retracting that, and sending it again" {
+  with_branches("x", ann => {
+    _ = post_commits(ann, mainline_log())
+    for log in [misread_log(), stable_log()] {
+      _ = post_commits(ann, log, "old")
+      expect all_links() == "1 copies a, 2 copies a, b fixes a"
+      expect unlinked() == spelled("2*40 undoes 1*40 two_changes")
+    }
+
+    expect ann.delete(link_path(spelled("2*40 copies a*40"))).status() == 204
+    expect counts(post_commits(ann, stable_log()[1..], "old")) == "0 recorded, 0 applied"
+    expect all_links() == "1 copies a, 2 undoes 1, b fixes a" and unlinked() == ""
+    expect missing_from("old") == ""
+  })
+}
+
+test "a revert's stored `copies` tag stays listed, though its line is no longer a tag" {
+  with_branches("x", ann => {
+    for log in [misread_log(), stable_log()] { _ = post_commits(ann, log, "old") }
+    expect unlinked() == spelled("1*40 copies a*40 waiting, 2*40 copies a*40 waiting")
+    _ = post_commits(ann, mainline_log())
+    _ = post_commits(ann, stable_log(), "old")
+    expect unlinked() == spelled("2*40 copies a*40 two_changes")
+    expect all_links() == "1 copies a, 2 undoes 1, b fixes a" and missing_from("old") == ""
+  })
+}
+
 // ## The whole server
 
 // Records the numbered patches, and then their links.
