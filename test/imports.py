@@ -58,6 +58,16 @@ with running(), ThreadPoolExecutor(20) as pool:
         many = commit("3" * 40, [f"Fixes: {n:07}" for n in range(524_000)])
         call("POST", "/commits", {"commits": [many]}, 400)
 
+    with timed("send 8 MiB of lines below a revert, which don't count as tags"):
+        revert = f"This reverts commit {log[0]['id']} which is"
+        for id, lines in [
+            ("5" * 40, [f"commit {n:07} upstream" for n in range(335_000)]),
+            ("6" * 40, ["x"] * 2_790_000),
+            ("7" * 40, [" " * 8_380_000 + "x", "commit fffffff upstream"]),
+        ]:
+            one = commit(id, [revert] + lines)
+            assert send_commits([one])["unlinked"] == [] and link_count([one]) == 1
+
     with timed("send one commit with 5,000 tags, of which 3,000 have a patch"):
         named = [one["id"] for one in fixes + log] + [commit_id("later", n) for n in range(2000)]
         reply = send_commits([commit("4" * 40, [f"Fixes: {id}" for id in named])])
