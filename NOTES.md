@@ -1,7 +1,10 @@
 # Notes
 
 ## Open questions
-None.
+- **Should an urgent repair go above a repair that has to be applied before it?** The ticket on urgent
+  repairs says to move them to the top, but that alone would break rules 1, 5 and 11. Those rules are
+  kept: an urgent repair takes along the repairs that it needs, so a list may begin with one that
+  isn't urgent.
 
 ## Rules that must always hold
 1. My branch is flagged only for a bug whose cause is in effect on it. Any other repair on my list
@@ -29,6 +32,10 @@ None.
     imported, the patch counts as absent from my branch, whichever log came first.
 16. A backport of a mainline revert is recorded as a copy of that revert, unless its tag is a
     `commit HASH upstream` below the revert's, with no blank line between.
+17. A mark never changes which repairs are missing or withdrawn, their reasons, or any count.
+18. A list with no urgent repair on it is in the usual order, as if nothing were marked.
+19. Going down my list, I reach every urgent repair before any other that the urgent ones don't need.
+20. Only whoever first set a mark, or staff, can take it off.
 
 ## Other rules
 - A link has to name recorded patches. Outside a tag, ids are compared exactly, so a short hash isn't
@@ -56,10 +63,10 @@ None.
 - A patch that undoes a reversal doesn't start a withdrawal, even if it's recorded as a fix.
 - A patch with several sources, such as one that copies a patch and undoes its reversal, continues
   the longest of their chains of `undoes` links.
-- Repairs come in the order that their fixing patches were recorded, except that each moves ahead of
-  whatever fixes it, even a repair that the branch has. A withdrawn repair decides nothing about it.
-  A fix for a bug that the branch no longer has may, so two reports may order unrelated repairs
-  differently.
+- The usual order of repairs is that in which their fixing patches were recorded, except that each
+  moves ahead of whatever fixes it, even a repair that the branch has. A withdrawn repair decides
+  nothing about it. A fix for a bug that the branch no longer has may, so two reports may order
+  unrelated repairs differently.
 - Changes may fix each other in a circle by way of their copies, as when a copy of a patch fixes that
   patch's own fix. Rule 5 can't hold around a circle whose repairs are all missing, but each still
   comes after a reason for it. The rule holds for every other pair on the list.
@@ -68,6 +75,9 @@ None.
   patch's affected branches, only the repairs and reasons in that report count.
 - Rules 5 and 11 may go in a circle together, as when a repair fixes both a patch and its reversal.
   Rule 11 then gives way, for just the pairs on that circle. Only listed repairs make such a circle.
+- An urgent repair needs just the listed repairs that rules 5 and 11 put above it, and what those need.
+  So it passes a repair that it's only tied to by way of one that the branch has. On a circle, it
+  needs those that the usual order has above it, so a mark never makes another pair give way.
 - A report with too many fixes for its memory gets 507. The fixes that a branch has applied count too.
 - If a call has one id twice, the first message gives the subject, and the tags of both are read.
 - A tag that's repeated in a commit counts once toward a call's 5,000.
