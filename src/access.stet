@@ -92,6 +92,21 @@ pub fn writable_links(user: MaybeStaff<Text>) -> sql.Writable<Links, sql.Everyon
 // call. package.stet limits who calls this.
 pub fn links_for_senders() -> sql.Writable<Links, sql.Everyone> { Links.rows() }
 
+pub type Marks {}
+
+Marks is tables.Shared {
+  name = "mark"
+  fixed = ["patch", "set_by"]
+}
+
+pub fn marks() -> sql.Rows<Marks> { Marks.rows().read_only() }
+
+// A member may only set and take off marks in their own name. Staff may take off anyone's.
+pub fn writable_marks(user: MaybeStaff<Text>) -> sql.Writable<Marks, sql.Everyone> {
+  if user.staff is not none { return Marks.rows() }
+  Marks.rows().restrict_to("set_by = {account_id(user.caller)}")
+}
+
 pub type Tags {}
 
 Tags is tables.Shared {

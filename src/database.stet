@@ -119,6 +119,15 @@ pub Migrations is db.Schema {
         create index unlinked_by_hash on unlinked (length(hash), hash)
         """,
     ),
+    db.step(
+      "create_mark",
+      """
+        -- A patch is marked as urgent while it has a row here.
+        create table mark (
+          patch text collate "C" primary key references patch,
+          set_by bigint not null references account)
+        """,
+    ),
   ]
 }
 

@@ -70,7 +70,7 @@ test "a patch is recorded with all of its links, or not at all" {
     expect ann.post("/patches", body).status() == 201
     expect ann.get("/patches/r1").body
       == `{"id":"r1","subject":"S","base":"a","is_reversal":true,"fixes":["a","b"],"copies":["r"],`
-        + `"undoes":["a1"],"fixed_by":[],"copied_by":[],"undone_by":[]}`
+        + `"undoes":["a1"],"fixed_by":[],"copied_by":[],"undone_by":[],"urgent":false}`
     expect ann.get("/patches/a").contains(`"fixed_by":["r1"],"copied_by":["a1"],"undone_by":["r"]`)
   })
 }
@@ -151,6 +151,52 @@ test "links that are sent at once can't close a circle, or leave a patch's chang
     expect put_at_once(["a fixes b", "b fixes a"]).sorted() == [204, 409]
     expect put_at_once(["z undoes y", "y copies x"]) == [204, 204]
     expect change_of("z") == "-x"
+  })
+}
+
+// ## Marks
+
+fn mark(client: TestClient, id: Str) -> Int { client.put("/patches/{id}/urgent", "").status() }
+fn unmark(client: TestClient, id: Str) -> Int { client.delete("/patches/{id}/urgent").status() }
+
+fn is_marked(id: Str) -> Bool {
+  json.decode<Bool>(admin().get("/patches/{id}").json_at("urgent"))
+}
+
+test "a mark is taken off only by whoever first set it, or by staff" {
+  with_server(() => {
+    (ann, bo) = (add_member("ann"), add_member("bo"))
+    record(admin(), "d")
+    expect mark(anonymous(), "d") == 401 and not is_marked("d")
+    expect mark(ann, "d") == 204 and mark(bo, "d") == 204 and mark(admin(), "d") == 204
+    expect unmark(bo, "d") == 403 and is_marked("d")
+    expect unmark(ann, "d") == 204 and not is_marked("d")
+    expect unmark(ann, "d") == 404
+
+    expect mark(bo, "d") == 204 and unmark(ann, "d") == 403
+    expect unmark(admin(), "d") == 204 and not is_marked("d")
+    expect mark(ann, "nothing") == 404 and unmark(ann, "nothing") == 404
+  })
+}
+
+test "a mark that two members set at once belongs to just one of them" {
+  with_server(() => {
+    members = [add_member("ann"), add_member("bo")]
+    record(admin(), "d")
+    expect simulate(only: [], () => tasks.map_index(2, i => mark(members[i], "d"))) == [204, 204]
+
+    owner = model.number(texts_of("select set_by from mark")[0]) - 2
+    expect unmark(members[1 - owner], "d") == 403
+    clients = [members[owner], admin()]
+    statuses = simulate(only: [], () => tasks.map_index(2, i => unmark(clients[i], "d")))
+    expect statuses.sorted() == [204, 404] and not is_marked("d")
+  })
+}
+
+test "a patch that was stored before there were marks starts unmarked" {
+  test_db.run(main, database.Migrations.steps[..12], inserts: [stored_history], () => {
+    expect not is_marked("a") and unmark(admin(), "a") == 404
+    expect mark(admin(), "a") == 204 and is_marked("a") and not is_marked("b")
   })
 }
 
@@ -1446,6 +1492,10 @@ fn set_up_keeper(name: Str) -> Customer {
     record(keeper, sentence)
   }
 
+  _ = mark(keeper, "{name}-a")
+  _ = unmark(keeper, "{name}-a")
+  for patch in ["{name}-a", "{name}-b"] { _ = mark(keeper, patch) }
+
   message = "About {name}\nFixes: {id.zero_pad(40)}\nFixes: fffffff"
   _ = post_commits(keeper, [Commit { id: id.zero_pad(40), message }], name)
   _ = keeper.get("/unlinked?after={keeper.get("/unlinked?limit=1").text_at("next")}")
@@ -1461,12 +1511,13 @@ fn set_up_keeper(name: Str) -> Customer {
         "select applied.* from applied join branch on branch.id = branch where keeper = {id}",
       ),
       ([other], "select * from link where recorded_by = {id}"),
+      ([other], "select * from mark where set_by = {id}"),
     ],
   }
 }
 
 // This finds each route by itself, including those that are added later.
-test "no route lets a member change another's branch, or retract their links" {
+test "no route lets a member change another's branch, retract their links or take off their marks" {
   set_time_limit(5m)
   access_test.run(with_server, set_up_keeper, [:shared("/*")], read_rows: test_db.rows)
 }

@@ -1,4 +1,5 @@
-// Contributors record patches, and link them to the patches that they fix, copy or undo.
+// Contributors record patches, link them to the patches that they fix, copy or undo, and mark those
+// that are urgent.
 import error
 import json { Json }
 import sql { Row }
@@ -21,6 +22,8 @@ pub fn add_routes(edit router: http.Router<Text>) {
 
   router.query("GET /patches/:id", show_patch)
   router.change("DELETE /patches/:id/:kind/:target", retract_link)
+  router.change("PUT /patches/:id/urgent", set_mark)
+  router.change("DELETE /patches/:id/urgent", remove_mark)
 }
 
 pub data Patch is Row { id: Text, subject: Text, change: Change }
@@ -106,6 +109,7 @@ data PatchView is Json {
   fixed_by: List<Text>,
   copied_by: List<Text>,
   undone_by: List<Text>,
+  urgent: Bool,  // whether this very patch is marked
 }
 
 fn show_patch(_: SignedIn<Text>, edit tx: Tx, id: PatchId) -> PatchView {
@@ -123,6 +127,7 @@ fn show_patch(_: SignedIn<Text>, edit tx: Tx, id: PatchId) -> PatchView {
     fixed_by: patches_of(later, :fixes),
     copied_by: patches_of(later, :copies),
     undone_by: patches_of(later, :undoes),
+    urgent: is_marked(edit tx, id),
   }
 }
 
@@ -144,4 +149,24 @@ fn add_link(user: MaybeStaff<Text>, edit tx: Tx, id: PatchId, kind: Kind, target
 fn retract_link(user: MaybeStaff<Text>, edit tx: Tx, id: PatchId, kind: Kind, target: PatchId) {
   database.prefer_indexes(edit tx)
   links.retract(edit tx, user, Link { patch: id, kind, target })
+}
+
+fn is_marked(edit tx: Tx, id: Str) -> Bool {
+  tx.one<Text>("select patch from {access.marks()} where patch = {id}") is not none
+}
+
+// A mark that's already there stays with whoever first set it.
+fn set_mark(user: MaybeStaff<Text>, edit tx: Tx, id: PatchId) {
+  patch = find(edit tx, id)
+  tx.execute("""
+    insert into {access.writable_marks(user)} (patch, set_by)
+    values ({patch.id}, {access.account_id(user.caller)}) on conflict (patch) do nothing
+    """)
+}
+
+fn remove_mark(user: MaybeStaff<Text>, edit tx: Tx, id: PatchId) {
+  if not is_marked(edit tx, id) { fail error.not_found() }
+  if tx.execute_and_count("delete from {access.writable_marks(user)} where patch = {id}") == 0 {
+    fail error.forbidden("Only whoever set a mark, or staff, can take it off.")
+  }
 }
