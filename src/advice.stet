@@ -4,8 +4,8 @@ import sql { Row }
 import ./changes { Change, Fix }
 import ./standing { Standing }
 
-// A recorded patch, its place in the order of recording, and whether it has links of those two
-// kinds.
+// A recorded patch, its place in the order of recording, whether it has links of those two kinds,
+// and whether it's marked as urgent.
 pub data Candidate is Row {
   id: Text,
   number: Int,
@@ -13,11 +13,13 @@ pub data Candidate is Row {
   change: Change,
   copies: Bool,
   undoes: Bool,
+  is_marked: Bool,
 }
 
 pub data Repair is Json {
   patch: Text,  // the original
   subject: Text,
+  urgent: Bool,
   copies: List<Text>,     // other patches that would do as well
   undone_by: List<Text>,  // its recorded reversals, wherever they were applied
   undone_here_by: Text?,  // the applied patch that took it out of this branch
@@ -137,6 +139,7 @@ fn describe(
   Repair {
     patch: chosen.id,
     subject: chosen.subject,
+    urgent: not ids_where(makers, change, patch => patch.is_marked).is_empty(),
     copies: ids_where(makers, change, other => other.id != chosen.id),
     undone_by: ids_where(makers, change.opposite(), other => other.undoes),
     undone_here_by: if change.is_reversal { none } else { standing.made_by(change.opposite()) },

@@ -406,10 +406,10 @@ test "a branch that adopted a copy of a fix is told of its follow-ups, with reas
     expect missing_from("new") == ""
     expect report("old").body
       == `{"branch":"old","missing":[`
-        + `{"patch":"b","subject":"About b","copies":["b1"],"undone_by":[],"reasons":[`
+        + `{"patch":"b","subject":"About b","urgent":false,"copies":["b1"],"undone_by":[],"reasons":[`
         + `{"patch":"b","fixes":"a","in_effect_through":"a2",`
         + `"text":"b fixes a, which this branch has as a2."}]},`
-        + `{"patch":"c","subject":"About c","copies":[],"undone_by":[],"reasons":[`
+        + `{"patch":"c","subject":"About c","urgent":false,"copies":[],"undone_by":[],"reasons":[`
         + `{"patch":"c","fixes":"b1","follows":"b",`
         + `"text":"c fixes b1, which is on this list as b."}]}],"withdrawn":[]}`
 
@@ -520,7 +520,7 @@ test "a branch that reverted a bad fix and took the good one lacks nothing" {
     _ = apply(ann, "old", "a b r c")
     expect missing_from("old") == "" and missing_count("old") == 0 and affected_by("a") == ""
     expect report("old").json_at("withdrawn")
-      == `[{"patch":"b","subject":"About b","copies":[],"undone_by":["r"],"undone_here_by":"r",`
+      == `[{"patch":"b","subject":"About b","urgent":false,"copies":[],"undone_by":["r"],"undone_here_by":"r",`
         + `"reasons":[{"patch":"b","fixes":"a","in_effect_through":"a",`
         + `"text":"b fixes a, which this branch has."}]}]`
   })
@@ -673,6 +673,57 @@ test "a fix for both a patch and its reversal comes after the reversal" {
   with_branches("q, qr undoes q, qr fixes q, qf fixes q, qf fixes qr", ann => {
     _ = apply(ann, "old", "q")
     expect missing_from("old") == "qr qf"
+  })
+}
+
+// ## Urgent repairs
+
+// The branch "old" has a, and lacks b, c and d.
+fn with_three_repairs(scene: fn(TestClient)) {
+  with_branches("a, b fixes a, c fixes a, d fixes a", ann => {
+    _ = apply(ann, "old", "a")
+    scene(ann)
+  })
+}
+
+// Such as "d! b c", where only d is urgent.
+fn with_urgency(repairs: [model.Repair]) -> Text {
+  repairs.map(repair => repair.patch + if repair.urgent { "!" } else { "" }).join(" ")
+}
+
+// What's missing, and what's withdrawn.
+fn urgency_on(branch: Str) -> (Text, Text) {
+  found = json.decode<model.Report>(report(branch).body)
+  (with_urgency(found.missing), with_urgency(found.withdrawn))
+}
+
+test "a withdrawn repair is urgent by its own mark, and not by its reversal's" {
+  with_three_repairs(ann => {
+    record(ann, "dr undoes d, dr fixes d")
+    expect mark(ann, "dr") == 204 and urgency_on("old") == ("b c", "d")
+    expect mark(ann, "d") == 204 and urgency_on("old") == ("b c", "d!")
+
+    record(ann, "cr undoes c, cr fixes c")
+    expect urgency_on("old") == ("b", "c d!")
+  })
+}
+
+test "a mark passes to all that make the same change, and to nothing else" {
+  (marked, expected) = each(
+    ("b", ("b!", "r")),
+    ("b1", ("b!", "r")),
+    ("again", ("b!", "r")),
+    ("r", ("b", "r!")),
+    ("r2", ("b", "r!")),
+    ("a", ("b", "r")),
+  )
+
+  with_branches("a, b fixes a, b1 copies b, r undoes b, r fixes b, r2 undoes b1", ann => {
+    record(ann, "again undoes r")
+    _ = apply(ann, "old", "a")
+    _ = apply(ann, "new", "a b")
+    expect mark(ann, marked) == 204
+    expect (urgency_on("old").0, urgency_on("new").1) == expected
   })
 }
 

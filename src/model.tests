@@ -4,7 +4,7 @@ import json { Json }
 // ## The records
 
 // Patches are numbered from 0, in the order that they were recorded.
-pub data Model { patch_count: Int, links: List<Link> = [] }
+pub data Model { patch_count: Int, links: List<Link> = [], marked: List<Int> = [] }
 
 pub type Kind = fixes | copies | undoes
 pub data Link { patch: Int, kind: Kind, target: Int }
@@ -79,6 +79,7 @@ pub data Report is Json { branch: Text, missing: List<Repair>, withdrawn: List<R
 pub data Repair {
   patch: Text,
   subject: Text,
+  urgent: Bool,
   copies: List<Text>,
   undone_by: List<Text>,
   undone_here_by: Text?,
@@ -177,6 +178,7 @@ fn Model.repair(self, effect: Effect, history: [Int], called_for: [Link]) -> Rep
   Repair {
     patch: id(name),
     subject: "About {name}",
+    urgent: @marked.any(patch => @effect(patch) == effect),
     copies: @makers(effect).filter(patch => patch != name).map(id),
     undone_by: @makers(effect.undone()).filter(patch => @does(patch, :undoes)).map(id),
     undone_here_by: if effect.puts_in { @kept_by(history, effect.undone()).map(id) } else { none },

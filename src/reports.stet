@@ -245,7 +245,8 @@ fn load_candidates(edit tx: Tx, changes: [Change]) -> List<Candidate> {
   tx.all<Candidate>("""
     select id, number, subject, base, is_reversal,
       exists (select from {links} where link.patch = patch.id and link.kind = 'copies') as copies,
-      exists (select from {links} where link.patch = patch.id and link.kind = 'undoes') as undoes
+      exists (select from {links} where link.patch = patch.id and link.kind = 'undoes') as undoes,
+      exists (select from {access.marks()} where mark.patch = patch.id) as is_marked
     from {access.patches()} where base = any({changes.map(change => change.base)})
     order by number
     """)
