@@ -43,12 +43,18 @@ spec fn names(repair: Repair, change: Change, candidates: [Candidate]) -> Bool {
   any patch in candidates { patch.id == repair.patch and patch.change == change }
 }
 
+// A change is urgent if any patch that makes it is marked.
+pub fn urgent_changes(candidates: [Candidate]) -> Set<Change> {
+  Set.of(candidates.filter_map(patch => if patch.is_marked { patch.change } else { none }))
+}
+
 // `candidates` include all of the patches that share a base with one of these repairs, oldest
 // record first.
 pub fn explain(
   branch: Str,
   missing: [Change],
   withdrawn: Set<Change>,
+  urgent: Set<Change>,
   standing: Standing,
   fixes: [Fix],
   candidates: [Candidate],
@@ -90,8 +96,12 @@ pub fn explain(
 
   Report {
     branch,
-    missing: listed.map((_, chosen) => describe(chosen, standing, by_repair, makers, listed)),
-    withdrawn: taken_back.map(chosen => describe(chosen, standing, by_repair, makers, listed)),
+    missing: listed.map(
+      (_, chosen) => describe(chosen, urgent, standing, by_repair, makers, listed)
+    ),
+    withdrawn: taken_back.map(
+      chosen => describe(chosen, urgent, standing, by_repair, makers, listed)
+    ),
   }
 }
 
@@ -115,6 +125,7 @@ spec fn is_true_of(
 
 fn describe(
   chosen: Candidate,
+  urgent: Set<Change>,
   standing: Standing,
   by_repair: Map<Change, List<Fix>>,
   makers: Map<Change, List<Candidate>>,
@@ -139,7 +150,7 @@ fn describe(
   Repair {
     patch: chosen.id,
     subject: chosen.subject,
-    urgent: not ids_where(makers, change, patch => patch.is_marked).is_empty(),
+    urgent: urgent.has(change),
     copies: ids_where(makers, change, other => other.id != chosen.id),
     undone_by: ids_where(makers, change.opposite(), other => other.undoes),
     undone_here_by: if change.is_reversal { none } else { standing.made_by(change.opposite()) },

@@ -1,5 +1,5 @@
 // Follows repairs forward from the bugs that are in effect on a branch, and puts them in order.
-part waits, proofs/repairs
+part waits, urgency, proofs/repairs
 
 import ./changes { Change, Derivation, Fix, is_base }
 import ./standing { Standing, Step, is_in_effect }
@@ -62,7 +62,7 @@ spec fn climbs_to_undoing(
 
 spec fn repairs_in(fixes: [Fix]) -> [Change] { fixes.map(fix => fix.repair) }
 
-// Returns the repairs that the branch lacks, in the order to apply them.
+// Returns the repairs that the branch lacks, in the usual order to apply them, which ignores marks.
 pub fn missing(standing: Standing, fixes: [Fix], withdrawals: Withdrawals) -> List<Change> {
   claim every fix in fixes {
     if withdrawals.has(fix) { not result.has(fix.repair) }

@@ -51,7 +51,11 @@ fn show_missing(user: SignedIn<Text>, request: Request, name: BranchName) -> Rep
     missing = request.compute(() => repairs.missing(standing, fixes, withdrawals))
     withdrawn = request.compute(() => repairs.withdrawn(standing, fixes, withdrawals, missing))
     candidates = load_candidates(edit tx, missing + withdrawn.keys())
-    request.compute(() => advice.explain(name, missing, withdrawn, standing, fixes, candidates))
+    request.compute(() => {
+      urgent = advice.urgent_changes(candidates)
+      ordered = repairs.urgent_first(missing, urgent, standing, fixes)
+      advice.explain(name, ordered, withdrawn, urgent, standing, fixes, candidates)
+    })
   })
 }
 
@@ -108,12 +112,14 @@ fn report_on_flagged(
   withdrawals: Withdrawals,
   candidates: [Candidate],
 ) -> List<Report> {
+  urgent = advice.urgent_changes(candidates)
   steps.group_by(found => found.branch).filter_map((branch, history) => {
     standing = Standing.after(history.map(found => found.step))
     missing = repairs.missing(standing, fixes, withdrawals)
     if missing.is_empty() { return none }
     withdrawn = repairs.withdrawn(standing, fixes, withdrawals, missing)
-    advice.explain(branch, missing, withdrawn, standing, fixes, candidates)
+    ordered = repairs.urgent_first(missing, urgent, standing, fixes)
+    advice.explain(branch, ordered, withdrawn, urgent, standing, fixes, candidates)
   })
 }
 
