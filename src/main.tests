@@ -1477,6 +1477,48 @@ test "lists keep what order they can, where copies make changes fix each other i
   })
 }
 
+// Each branch's own report, and then each patch's affected branches.
+fn all_reports(records: Model) -> List<model.Report> {
+  ["new", "old"].map(branch => json.decode<model.Report>(report(branch).body))
+    + records.patches().flat_map(patch => {
+      json.decode<Affected>(admin().get("/patches/{patch}/affected").body).branches
+    })
+}
+
+test "marks change the reports as they do in a plain model, and change no count" {
+  set_time_limit(5m)
+  seed = each(0..24)
+  var rng = random.new(seed), histories = copy no_histories
+  var records = match seed % 3 {
+    0 => drawn.plain_records(edit rng)
+    1 => drawn.disputed_records(edit rng)
+    else => drawn.circular_records(edit rng)
+  }
+
+  with_records(copy records, ann => {
+    apply_to(edit histories, "new", [0])
+    apply_to(edit histories, "old", List.filled_by(3, _ => rng.below(patch_count / 2)))
+    expect_branch_reports(records, histories)
+    (usual, page) = (all_reports(records), ann.get("/branches").body)
+
+    for _ in 0..6 {
+      patch = rng.below(patch_count)
+      if records.marked.has(patch) {
+        records.marked.retain(other => other != patch)
+        expect unmark(ann, model.id(patch)) == 204
+      } else {
+        records.marked.push(patch)
+        expect mark(ann, model.id(patch)) == 204
+      }
+
+      expect all_reports(records) == usual.map(found => records.with_marks(found))
+      expect ann.get("/branches").body == page
+    }
+
+    apply_whole_list(edit histories, "old")
+  })
+}
+
 fn commits_with(patches: [Int], lines: [tag_model.Line]) -> List<Commit> {
   patches.map(patch => {
     own = lines.filter(line => line.tag.patch == patch).map(line => line.written())

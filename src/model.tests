@@ -178,7 +178,7 @@ fn Model.repair(self, effect: Effect, history: [Int], called_for: [Link]) -> Rep
   Repair {
     patch: id(name),
     subject: "About {name}",
-    urgent: @marked.any(patch => @effect(patch) == effect),
+    urgent: @is_urgent(name),
     copies: @makers(effect).filter(patch => patch != name).map(id),
     undone_by: @makers(effect.undone()).filter(patch => @does(patch, :undoes)).map(id),
     undone_here_by: if effect.puts_in { @kept_by(history, effect.undone()).map(id) } else { none },
@@ -189,6 +189,40 @@ fn Model.repair(self, effect: Effect, history: [Int], called_for: [Link]) -> Rep
       follows: if @has(history, cause) { none } else { id(@name(cause)) },
     }),
   }
+}
+
+// ## Urgent repairs
+
+fn Model.is_urgent(self, patch: Int) -> Bool {
+  @marked.any(other => @effect(other) == @effect(patch))
+}
+
+// What the marks make of a report that was given before there were any.
+pub fn Model.with_marks(self, usual: Report) -> Report {
+  listed = usual.missing.map(repair => @effect(number(repair.patch)))
+  needs = (@steps(@fixes()) + @undoings(usual.missing, listed)).filter(((repair, needed)) => {
+    listed.find(repair) is some(at) and listed[..at].has(needed)
+  })
+
+  var missing = List<Repair>()
+  for urgent_at, urgent in usual.missing {
+    if not @is_urgent(number(urgent.patch)) { continue }
+    for at, repair in usual.missing {
+      if leads_to(listed[urgent_at], listed[at], needs) { missing.push_unique(repair) }
+    }
+  }
+
+  for repair in usual.missing { missing.push_unique(repair) }
+
+  Report {
+    branch: usual.branch,
+    missing: missing.map(repair => @with_mark(repair)),
+    withdrawn: usual.withdrawn.map(repair => @with_mark(repair)),
+  }
+}
+
+fn Model.with_mark(self, repair: Repair) -> Repair {
+  Repair { ..copy repair, urgent: @is_urgent(number(repair.patch)) }
 }
 
 // ## Comparing a report

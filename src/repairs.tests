@@ -235,3 +235,46 @@ test "a fix moves ahead of the undoing of its cause as it would of a repair that
 
   expect compared > 500
 }
+
+// ## Urgent repairs
+
+test "whatever is urgent, a list can still be applied from the top, and only needs hold one back" {
+  var rng = random.new(3), moved = 0, held_back = 0
+  standing = standing_after(mixed_history)
+  for _ in 0..3000 {
+    (recorded, fixes) = mixed_records(edit rng)
+    urgent = Set.of(recorded.filter(_ => rng.below(4) == 0).map(change))
+    usual = missing(standing, fixes, withdrawals_by(fixes))
+    found = urgent_first(usual, urgent, standing, fixes)
+    expect found.size == usual.size and Set.of(found) == Set.of(usual)
+    expect found.filter(repair => urgent.has(repair)) == usual.filter(repair => urgent.has(repair))
+
+    kept = (fixes + undoings(usual, standing, fixes)).filter(pair => is_kept(pair, usual))
+    expect kept.all(pair => is_kept(pair, found))
+
+    var rest = copy found
+    for at, repair in found {
+      expect fixes.any(record => {
+        record.repair == repair and (standing.has(record.cause) or found[..at].has(record.cause))
+      })
+
+      next_urgent = found[at..].first_where(other => urgent.has(other)) else continue
+      expect leads_back(next_urgent, repair, found, kept)
+      _ = rest.remove(0)
+      if next_urgent != repair { held_back += 1 }
+    }
+
+    expect rest == usual.filter(repair => rest.has(repair))
+    if found != usual { moved += 1 }
+  }
+
+  expect moved > 500 and held_back > 500
+}
+
+test "an urgent repair takes a long chain along" {
+  fixes = [fix("other", "0")] + List.filled_by(50_000, at => fix("{at + 1}", "{at}"))
+  standing = standing_after("0")
+  usual = missing(standing, fixes, withdrawals_by(fixes))
+  found = urgent_first(usual, Set.of([change("50000")]), standing, fixes)
+  expect found == List.filled_by(50_000, at => change("{at + 1}")) + [change("other")]
+}
