@@ -23,11 +23,22 @@ insert into branch (name, keeper) values ('old', 1);
 """
 HISTORY = f"select 1, n, lpad(md5((2 * n)::text), 40, '0') from generate_series(0, {FIXES - 1}) n"
 
+
+def missing():
+    report = call("GET", "/branches/old/missing", timeout=130)
+    return [(repair["patch"], repair["urgent"]) for repair in report["missing"]]
+
+
 with running():
     with timed("load the records"):
         sql(RECORDS)
         load_entries(HISTORY)
     with timed("report all of the repairs"):
-        assert len(call("GET", "/branches/old/missing", timeout=130)["missing"]) == FIXES
+        usual = missing()
+        assert len(usual) == FIXES
     with timed("count them on a page"):
         assert call("GET", "/branches", timeout=130)["items"][0]["missing_count"] == FIXES
+
+    sql(f"insert into mark select patch, 1 from link where patch <> '{usual[0][0]}'")
+    with timed("report them with all but the first urgent"):
+        assert missing() == [(patch, True) for patch, _ in usual[1:]] + usual[:1]

@@ -54,7 +54,6 @@ pub fn explain(
   branch: Str,
   missing: [Change],
   withdrawn: Set<Change>,
-  urgent: Set<Change>,
   standing: Standing,
   fixes: [Fix],
   candidates: [Candidate],
@@ -96,12 +95,8 @@ pub fn explain(
 
   Report {
     branch,
-    missing: listed.map(
-      (_, chosen) => describe(chosen, urgent, standing, by_repair, makers, listed)
-    ),
-    withdrawn: taken_back.map(
-      chosen => describe(chosen, urgent, standing, by_repair, makers, listed)
-    ),
+    missing: listed.map((_, chosen) => describe(chosen, standing, by_repair, makers, listed)),
+    withdrawn: taken_back.map(chosen => describe(chosen, standing, by_repair, makers, listed)),
   }
 }
 
@@ -125,7 +120,6 @@ spec fn is_true_of(
 
 fn describe(
   chosen: Candidate,
-  urgent: Set<Change>,
   standing: Standing,
   by_repair: Map<Change, List<Fix>>,
   makers: Map<Change, List<Candidate>>,
@@ -150,7 +144,7 @@ fn describe(
   Repair {
     patch: chosen.id,
     subject: chosen.subject,
-    urgent: urgent.has(change),
+    urgent: makers.get(change) is some(patches) and patches.any(patch => patch.is_marked),
     copies: ids_where(makers, change, other => other.id != chosen.id),
     undone_by: ids_where(makers, change.opposite(), other => other.undoes),
     undone_here_by: if change.is_reversal { none } else { standing.made_by(change.opposite()) },

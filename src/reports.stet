@@ -48,14 +48,16 @@ fn show_missing(user: SignedIn<Text>, request: Request, name: BranchName) -> Rep
     withdrawals = load_withdrawals(edit tx, request, fixes)
     steps = load_steps(edit tx, [branch], fixes)
     standing = request.compute(() => standing_of(branch, steps))
-    missing = request.compute(() => repairs.missing(standing, fixes, withdrawals))
+    var missing = request.compute(() => repairs.missing(standing, fixes, withdrawals))
     withdrawn = request.compute(() => repairs.withdrawn(standing, fixes, withdrawals, missing))
     candidates = load_candidates(edit tx, missing + withdrawn.keys())
-    request.compute(() => {
-      urgent = advice.urgent_changes(candidates)
-      ordered = repairs.urgent_first(missing, urgent, standing, fixes)
-      advice.explain(name, ordered, withdrawn, urgent, standing, fixes, candidates)
+
+    // A report needs most memory as it's explained, so nothing from this step is kept but the list.
+    missing = request.compute(() => {
+      repairs.urgent_first(missing, advice.urgent_changes(candidates), standing, fixes)
     })
+
+    request.compute(() => advice.explain(name, missing, withdrawn, standing, fixes, candidates))
   })
 }
 
@@ -119,7 +121,7 @@ fn report_on_flagged(
     if missing.is_empty() { return none }
     withdrawn = repairs.withdrawn(standing, fixes, withdrawals, missing)
     ordered = repairs.urgent_first(missing, urgent, standing, fixes)
-    advice.explain(branch, ordered, withdrawn, urgent, standing, fixes, candidates)
+    advice.explain(branch, ordered, withdrawn, standing, fixes, candidates)
   })
 }
 

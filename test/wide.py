@@ -37,4 +37,10 @@ with running():
             assert len(missing) == 2 * WIDTH + 1 and len(missing[WIDTH]["reasons"]) == WIDTH
             assert call("GET", f"/patches/{shape}.root/affected")["branches"] == [report]
             assert call("GET", "/branches")["items"][0]["missing_count"] == len(missing)
+        with timed("report with the last repair urgent, which needs half of the others"):
+            call("PUT", f"/patches/{missing[-1]['patch']}/urgent", expect=204)
+            report = call("GET", "/branches/old/missing")
+            urgent = {**missing[-1], "urgent": True}
+            assert report["missing"] == missing[:WIDTH + 1] + [urgent] + missing[WIDTH + 1:-1]
+            assert call("GET", f"/patches/{shape}.root/affected")["branches"] == [report]
         call("DELETE", "/branches/old", expect=204)
