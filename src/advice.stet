@@ -38,13 +38,20 @@ pub data Reason is Json {
 
 pub data Report is Json { branch: Text, missing: List<Repair>, withdrawn: List<Repair> }
 
-// The patch that `repair` says to apply is recorded as making `change`.
-spec fn names(repair: Repair, change: Change, candidates: [Candidate]) -> Bool {
-  any patch in candidates { patch.id == repair.patch and patch.change == change }
+// Some patch that makes `change` is marked.
+spec fn is_urgent(change: Change, candidates: [Candidate]) -> Bool {
+  any patch in candidates { patch.is_marked and patch.change == change }
 }
 
-// A change is urgent if any patch that makes it is marked.
+// The patch that `repair` says to apply is recorded as making `change`, whose urgency it shows.
+spec fn names(repair: Repair, change: Change, candidates: [Candidate]) -> Bool {
+  repair.urgent == is_urgent(change, candidates)
+    and any patch in candidates { patch.id == repair.patch and patch.change == change }
+}
+
 pub fn urgent_changes(candidates: [Candidate]) -> Set<Change> {
+  claim every change: Change { result.has(change) == is_urgent(change, candidates) }
+
   Set.of(candidates.filter_map(patch => if patch.is_marked { patch.change } else { none }))
 }
 
@@ -73,6 +80,10 @@ pub fn explain(
   makers = candidates.group_by(candidate => candidate.change)
   prove every change, found in makers {
     every patch in found { candidates.has(patch) and patch.change == change }
+  }
+
+  prove every change, found in makers {
+    (any patch in found { patch.is_marked }) == is_urgent(change, candidates)
   }
 
   listed = Map.of(missing, change => (change, original(change, makers)))
@@ -126,6 +137,7 @@ fn describe(
   listed: Map<Change, Candidate>,
 ) -> Repair {
   claim result.patch == chosen.id
+  claim result.urgent == any patch in makers.get(chosen.change) else [] { patch.is_marked }
 
   // Each reason is one of the repair's own fixes, and each whose bug reaches the branch is given.
   spec recorded = by_repair.get(chosen.change) else []

@@ -1,5 +1,5 @@
 // Follows repairs forward from the bugs that are in effect on a branch, and puts them in order.
-part waits, urgency, proofs/repairs
+part waits, urgency, proofs/repairs, proofs/urgency
 
 import ./changes { Change, Derivation, Fix, is_base }
 import ./standing { Standing, Step, is_in_effect }
@@ -290,8 +290,8 @@ pub proof fn only_the_latest_word_drops_a_repair(
   }
 }
 
-// A keeper who applies the whole list, from the top, then has an empty one. The branch's history
-// grows from `history` to `later`, and `before` and `after` are as `Standing.after` claims.
+// A keeper who applies the whole list, in whatever order marks put it, then has an empty one. The
+// history grows from `history` to `later`, and `before` and `after` are as `Standing.after` claims.
 pub proof fn applying_the_list_empties_it(
   history: [Step],
   before: Standing,
@@ -303,7 +303,8 @@ pub proof fn applying_the_list_empties_it(
   require every change: Change { before.has(change) == is_in_effect(history, change) }
   require every change: Change { after.has(change) == is_in_effect(later, change) }
   require history.size <= later.size and later[..history.size] == history
-  require later[history.size..].map(step => step.change) == missing(before, fixes, withdrawals)
+  require Set.of(later[history.size..].map(step => step.change))
+    == Set.of(missing(before, fixes, withdrawals))
 
   claim missing(after, fixes, withdrawals).is_empty()
 
@@ -315,7 +316,15 @@ pub proof fn applying_the_list_empties_it(
     if after.has(change) { before.has(change) or listed.has(change) }
   }
 
+  prove every change: Change {
+    if before.has(change) and not after.has(change) { listed.has(change.opposite()) }
+  }
+
   // A change and its opposite are never both wanted, so the list made nothing newly lacking.
+  prove every fix in fixes {
+    if not withdrawals.has(fix) { not listed.has(fix.repair.opposite()) }
+  }
+
   prove every fix in fixes {
     if after.lacks(fix.repair) and not withdrawals.has(fix) {
       before.lacks(fix.repair) and not listed.has(fix.repair)
