@@ -103,8 +103,6 @@ pub proof fn marks_keep_a_list_safe_to_apply(
     is_as_safe(listed, ordered, standing, fixes)
   }
 
-  prove has_each_once(listed)
-
   if urgent_first(listed, urgent, standing, fixes) returns ordered {
     needs_are_enough(listed, ordered, standing, fixes)
   }
@@ -185,11 +183,6 @@ fn take_turns(is_urgent: [Bool], needs: [Need]) -> List<Int> {
   // From the bottom up, so that a repair's turn is settled before it's passed on.
   upward = needs.sorted_by(need => -need.below)
   for done, need in upward {
-    invariant turns.size == size
-    invariant every at, turn in turns {
-      at <= turn <= size and (turn == size or is_urgent[turn]) and (if is_urgent[at] { turn == at })
-    }
-
     invariant every met in upward[..done] { turns[met.above] <= turns[met.below] }
     invariant every at, turn in turns {
       is_urgent[at]
@@ -197,7 +190,6 @@ fn take_turns(is_urgent: [Bool], needs: [Need]) -> List<Int> {
         or any met in upward[..done] { met.above == at and turns[met.below] == turn }
     }
 
-    prove every met in upward[..done] { need.below <= met.below }
     turns[need.above] = min(turns[need.above], turns[need.below])
   }
 

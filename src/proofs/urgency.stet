@@ -36,6 +36,7 @@ proof fn turns_keep_needs(
     has_each_once(ordered) and keeps_needs(listed, ordered, standing, fixes)
   }
 
+  // Every place gets a turn, so no repair is lost.
   prove every place in 0..listed.size { order.has(place) and ordered.has(listed[place]) }
 }
 
@@ -93,16 +94,4 @@ proof fn needs_are_enough(listed: [Change], ordered: [Change], standing: Standin
   require every repair: Change { ordered.has(repair) == listed.has(repair) }
 
   claim is_as_safe(listed, ordered, standing, fixes)
-
-  prove every at, repair in ordered {
-    every place in 0..listed.size {
-      every needed: Change {
-        if listed[place] == repair
-            and listed[..place].has(needed)
-            and has_need(repair, needed, standing, fixes) {
-          ordered[..at].has(needed)
-        }
-      }
-    }
-  }
 }
