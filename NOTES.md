@@ -1,10 +1,7 @@
 # Notes
 
 ## Open questions
-- **Should an urgent repair go above a repair that has to be applied before it?** The ticket on urgent
-  repairs says to move them to the top, but that alone would break rules 1, 5 and 11. Those rules are
-  kept: an urgent repair takes along the repairs that it needs, so a list may begin with one that
-  isn't urgent.
+None.
 
 ## Rules that must always hold
 1. My branch is flagged only for a bug whose cause is in effect on it. Any other repair on my list
@@ -75,6 +72,7 @@
   patch's affected branches, only the repairs and reasons in that report count.
 - Rules 5 and 11 may go in a circle together, as when a repair fixes both a patch and its reversal.
   Rule 11 then gives way, for just the pairs on that circle. Only listed repairs make such a circle.
+- An urgent repair never passes one that it needs, so a list may begin with one that isn't urgent.
 - An urgent repair needs just the listed repairs that rules 5 and 11 put above it, and what those need.
   So it passes a repair that it's only tied to by way of one that the branch has. On a circle, it
   needs those that the usual order has above it, so a mark never makes another pair give way.
