@@ -913,6 +913,56 @@ test "a log that's sent again under its key gets the reply that was lost" {
   })
 }
 
+// ## The order of a log
+
+// Takes commits' digits, as in "a b e". b fixes a, and e reverts b.
+fn log_of(digits: Str) -> List<Commit> {
+  digits.words().map(digit => match digit {
+    "b" => commit(digit, ["Fixes: a*40"])
+    "e" => commit(digit, ["This reverts commit b*40."])
+    else => commit(digit)
+  })
+}
+
+fn ids_of(digits: Str) -> Text { digits.words().map(digit => digit.repeat(40)).join(" ") }
+
+test "older commits go above a newer one that was sent before them" {
+  with_branches("x", ann => {
+    _ = post_commits(ann, log_of("e"), "old")
+    revert = entries_of("old")[0]
+    expect counts(post_commits(ann, log_of("a b e"), "old")) == "2 recorded, 2 applied"
+    expect history_of("old") == ids_of("a b e") and entries_of("old")[2] == revert
+    expect missing_from("old") == ids_of("b")
+  })
+}
+
+test "calls that share no commit stay as they came, until the whole log puts them in order" {
+  with_branches("x", ann => {
+    for digits in ["e", "a b"] { _ = post_commits(ann, log_of(digits), "old") }
+    expect history_of("old") == ids_of("e a b")
+    sent = entries_of("old")
+    for digits in ["a b e", "a b"] {
+      expect counts(post_commits(ann, log_of(digits), "old")) == "0 recorded, 0 applied"
+      expect entries_of("old") == [sent[1], sent[2], sent[0]]
+      expect missing_from("old") == ids_of("b")
+    }
+  })
+}
+
+test "a log fits around entries that were added by hand, and a repeat goes by its first entry" {
+  with_branches(spelled("a*40, c*40, f*40"), ann => {
+    _ = apply(ann, "old", ids_of("a f c"))
+    expect post_commits(ann, log_of("a b c d"), "old").int_at("applied") == 2
+    expect history_of("old") == ids_of("a f b c d")
+
+    _ = post_commits(ann, log_of("e"))
+    _ = apply(ann, "new", ids_of("a b e b"))
+    by_hand = entries_of("new")
+    expect post_commits(ann, log_of("a b e"), "new").int_at("applied") == 0
+    expect entries_of("new") == by_hand and missing_from("new") == ""
+  })
+}
+
 // ## Tags
 
 // Such as "b*40 fixes a*12 waiting, c*40 fixes b*12 circular", but written out.
