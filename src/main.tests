@@ -13,6 +13,7 @@ import ./helpers {
   post_patch, record, refusal, spelled,
 }
 import ./drawn { patch_count }
+import ./history_model { Entry }
 import ./model { Model, Write }
 import ./tag_model { Importer }
 import ./trees
@@ -265,7 +266,6 @@ fn entries_of(branch: Str) -> List<Entry> {
   }
 }
 
-data Entry is Json { id: Int, patch: Text }
 data EntryPage is Json { items: List<Entry>, next: Text? }
 data Added is Json { entries: List<Int> }
 
@@ -960,6 +960,79 @@ test "a log fits around entries that were added by hand, and a repeat goes by it
     by_hand = entries_of("new")
     expect post_commits(ann, log_of("a b e"), "new").int_at("applied") == 0
     expect entries_of("new") == by_hand and missing_from("new") == ""
+  })
+}
+
+fn numbered_ids(count: Size) -> List<Text> { List.filled_by(count, n => n.zero_pad(40)) }
+
+fn post_ids(client: TestClient, ids: [Text], branch: Str? = none) -> Reply {
+  post_commits(client, ids.map(id => Commit { id, message: "S" }), branch)
+}
+
+// Draws a stretch of `log`, which isn't empty.
+fn any_stretch(edit rng: random.Rng, log: [Text]) -> List<Text> {
+  from = rng.below(log.size)
+  copy log[from..from + 1 + rng.below(log.size - from)]
+}
+
+// Draws up to `most` of `ids`, in any order and with repeats.
+fn any_of(edit rng: random.Rng, ids: [Text], most: Size) -> List<Text> {
+  List.filled_by(1 + rng.below(most), _ => ids[rng.below(ids.size)])
+}
+
+test "whatever was imported before, a whole log ends in its order, and then nothing of it moves" {
+  set_time_limit(5m)
+  var rng = random.new(each(0..12))
+  ids = numbered_ids(24)
+  log = ids[..20]  // The others were rebased away.
+  with_branches("x", ann => {
+    for _ in 0..1 + rng.below(5) {
+      call = if rng.below(2) == 0 { any_stretch(edit rng, log) } else { any_of(edit rng, ids, 12) }
+      expect post_ids(ann, call, "old").status() == 200
+    }
+
+    // Each call begins with the last commit of the one before.
+    size = 1 + rng.below(log.size)
+    for at, _ in log.chunks(size).list() {
+      _ = post_ids(ann, log[max(at * size - 1, 0)..min((at + 1) * size, log.size)], "old")
+    }
+
+    whole = entries_of("old")
+    expect whole.map(entry => entry.patch).filter(patch => log.has(patch)) == log
+    for _ in 0..4 {
+      expect post_ids(ann, any_stretch(edit rng, log), "old").int_at("applied") == 0
+      expect entries_of("old") == whole
+    }
+  })
+}
+
+test "imports order a history as a plain model does, amid entries that are added and removed by hand" {
+  set_time_limit(5m)
+  var rng = random.new(each(0..8))
+  ids = numbered_ids(8 + rng.below(24))
+  with_branches("x", ann => {
+    _ = post_ids(ann, ids, "new")
+    for _ in 0..24 {
+      before = entries_of("old")
+      match rng.below(5) {
+        0 => _ = apply(ann, "old", any_of(edit rng, ids, 3).join(" "), rng.choice(before)?.id)
+        1 => if rng.choice(before) is some(entry) {
+          _ = ann.delete("/branches/old/applied/{entry.id}")
+        }
+        else => {
+          call = any_of(edit rng, ids, 12)
+          expected = history_model.after_import(before, call)
+          expect post_ids(ann, call, "old").int_at("applied") == expected.size - before.size
+          found = entries_of("old").map(entry => {
+            if before.has(entry) { entry } else { Entry { ..entry, id: history_model.new_id } }
+          })
+
+          expect found == expected
+        }
+      }
+    }
+
+    expect history_of("new") == ids.join(" ")
   })
 }
 
