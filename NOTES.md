@@ -1,7 +1,11 @@
 # Notes
 
 ## Open questions
-None.
+- **When an import moves a patch that's listed more than once, should its later entries move too?** A
+  patch goes by its first entry, so only that one moves. If it passes another, that's then the first,
+  and may be out of order itself. Send a, b, c to the history c, a, c, b, and it's a, c, b, c until
+  they're sent again. So rules 21 and 22 can fail where a keeper has repeated a commit by hand, which no
+  import does. Moving every repeat could rewrite a whole history in one call.
 
 ## Rules that must always hold
 1. My branch is flagged only for a bug whose cause is in effect on it. Any other repair on my list
@@ -33,6 +37,9 @@ None.
 18. A list with no urgent repair on it is in the usual order, as if nothing were marked.
 19. Going down my list, I reach every urgent repair before any other that the urgent ones don't need.
 20. Only whoever first set a mark, or staff, can take it off.
+21. Once I've sent my whole log as README.md shows, my history has all of its commits in the log's order,
+    whatever I'd imported before.
+22. Sending that log again, or any stretch of it, moves nothing.
 
 ## Other rules
 - A link has to name recorded patches. Outside a tag, ids are compared exactly, so a short hash isn't
@@ -77,7 +84,7 @@ None.
   So it passes a repair that it's only tied to by way of one that the branch has. On a circle, it
   needs those that the usual order has above it, so a mark never makes another pair give way.
 - A report with too many fixes for its memory gets 507. The fixes that a branch has applied count too.
-- If a call has one id twice, the first message gives the subject, and the tags of both are read.
+- If a call has one id twice, the first gives its subject and its place, and the tags of both are read.
 - A tag that's repeated in a commit counts once toward a call's 5,000.
 - A message's lines end with LF or CR LF. A tab isn't a space, and a letter or digit of any script
   straight after a hash spoils the tag.

@@ -12,7 +12,7 @@ import ./access
 import ./branches
 import ./names { BranchName, PatchId }
 import ./patches
-import ./spots { Spot }
+import ./spots { Gap, Spot }
 
 pub fn add_routes(edit router: http.Router<Text>) {
   router.change("POST /branches/:name/applied", add_entries)
@@ -28,6 +28,7 @@ type Batch = List<PatchId> where 1 <= it.size <= 1000
 // The patches are oldest first. They go at the end of the history, or just before the given entry.
 data NewEntries is Json { patches: Batch, before: Int? = none }
 data Added is Json { entries: List<Int> }
+data Slot is Row { spot: Spot, patch: Text }
 
 fn add_entries(
   user: MaybeStaff<Text>,
@@ -42,8 +43,21 @@ fn add_entries(
     fail patches.unknown_patch("patches[{at}]")
   }
 
-  free = insert(edit tx, user, branch.id.value, ids, new.before)
   history = access.kept_history(user, branch.id.value)
+  if new.before is some(entry)
+      and tx.one<Int>("select id from {history} where id = {entry}") is none {
+    fail error.with_field(
+      error.new(422, "The branch has no such entry.", code: "unknown_entry"),
+      "before",
+    )
+  }
+
+  gap = Gap { before: new.before, size: ids.size }
+  free = make_room(edit tx, user, branch.id.value, [gap], new_count: ids.size)
+  _ = tx.insert_all(history, List.filled_by(ids.size, at => Slot {
+    spot: free[at],
+    patch: ids[at],
+  }))
 
   // They're all in one part of one position, or else each has a position of its own.
   (first, last) = (free[0], free[ids.size - 1])
@@ -57,67 +71,87 @@ fn add_entries(
   Created(Added { entries })
 }
 
-// Adds each of these patches that the history doesn't list yet, at its end. Returns how many.
-pub fn add_new(edit tx: Tx, user: MaybeStaff<Text>, branch: Int, ids: [Text]) -> Int {
+// Takes a log's patches, once each and oldest first. Adds those that the history doesn't list, and
+// moves those that it has out of order. Returns how many it added.
+pub fn follow_log(edit tx: Tx, user: MaybeStaff<Text>, branch: Int, ids: [Text]) -> Int {
+  listed = first_entries(edit tx, branch, ids)
+  (placed, gaps) = plan(ids, listed)
+  if placed.is_empty() { return 0 }
+
+  free = make_room(edit tx, user, branch, gaps, new_count: ids.size - listed.size)
+  history = access.kept_history(user, branch)
+  var new = List<Slot>()
+  for at, patch in placed {
+    spot = free[at]
+    match listed.get(patch) {
+      none => new.push(Slot { spot, patch })
+      some(entry) => tx.execute("""
+        update {history} set position = {spot.position}, part = {spot.part}, place = {spot.place}
+        where id = {entry.id}
+        """)
+    }
+  }
+
+  tx.insert_all(history, new)
+}
+
+// Finds the first entry of each of these patches that the history lists.
+fn first_entries(edit tx: Tx, branch: Int, ids: [Text]) -> Map<Text, Entry> {
   // Postgres may search the whole history, and only hashes the ids if it plans with them in hand.
   tx.execute("select set_config('plan_cache_mode', 'force_custom_plan', true)")
-  listed = Set.of(
-    tx.all<Text>("select distinct patch from {access.history(branch)} where patch = any({ids})")
-  )
+  found = tx.all<Entry>("""
+    select distinct on (patch) * from {access.history(branch)} where patch = any({ids})
+    order by patch, position, part, place
+    """)
 
   tx.execute("select set_config('plan_cache_mode', 'auto', true)")
-  new = ids.filter(id => not listed.has(id))
-  if new.is_empty() { return 0 }
-  insert(edit tx, user, branch, new, before: none).size
+  Map.of(found, entry => (entry.patch, entry))
 }
 
-data Slot is Row { spot: Spot, patch: Text }
+// Going down the log, an entry stays unless it's above the last one that stayed. Every other patch
+// goes just above the next one that stays, or at the end. Returns those, and the gaps that they
+// fill.
+fn plan(ids: [Text], listed: Map<Text, Entry>) -> (List<Text>, List<Gap>) {
+  var placed = List<Text>(), gaps = List<Gap>(), size = 0
+  var last_stayed: Spot? = none
+  for id in ids {
+    if listed.get(id) is some(entry) and not (last_stayed is some(last) and entry.spot < last) {
+      if size > 0 { gaps.push(Gap { before: entry.id, size }) }
+      size = 0
+      last_stayed = entry.spot
+    } else {
+      placed.push(id)
+      size += 1
+    }
+  }
 
-// Returns the spots that the patches were given.
-fn insert(
-  edit tx: Tx,
-  user: MaybeStaff<Text>,
-  branch: Int,
-  ids: [Text],
-  before: Int?,
-) -> List<Spot> {
-  free = make_room(edit tx, user, branch, ids.size, before)
-  slots = List.filled_by(ids.size, at => Slot { spot: free[at], patch: ids[at] })
-  _ = tx.insert_all(access.kept_history(user, branch), slots)
-  free
+  if size > 0 { gaps.push(Gap { before: none, size }) }
+  (placed, gaps)
 }
 
-// Returns `count` free spots in a row. Each call updates the branch's row, so two that come at once
-// take turns.
+// Returns free spots for `gaps`, which are in the history's order. `new_count` of them are for new
+// entries. Each call updates the branch's row, so two that come at once take turns.
 fn make_room(
   edit tx: Tx,
   user: MaybeStaff<Text>,
   branch: Int,
-  count: Size,
-  before: Int?,
+  gaps: [Gap],
+  new_count: Int,
 ) -> List<Spot> {
   end = row.required(tx.execute_one<Int>("""
-    update {access.kept_branches(user)} set next_position = next_position + {count}
+    update {access.kept_branches(user)} set next_position = next_position + {gaps.sum(gap => gap.size)}
     where id = {branch} returning next_position
     """))
 
-  history = access.kept_history(user, branch)
-  next = before.map(entry => {
-    tx.one<Spot>("select position, part, place from {history} where id = {entry}")
-      else fail error.with_field(
-        error.new(422, "The branch has no such entry.", code: "unknown_entry"),
-        "before",
-      )
-  })
-
   // Every entry that was ever added has moved `end` on, so most histories needn't be counted.
-  if end > max_entries
-      and row.required(tx.one<Int>("select count(*) from {history}")) + count > max_entries {
+  history = access.kept_history(user, branch)
+  if new_count > 0
+      and end > max_entries
+      and row.required(tx.one<Int>("select count(*) from {history}")) + new_count > max_entries {
     fail error.conflict("A history holds at most {max_entries} entries.", code: "history_full")
   }
 
-  if next is some(spot) { return spots.before(edit tx, history, spot, count) }
-  List.filled_by(count, at => Spot { position: end - count + at })
+  spots.open(edit tx, history, gaps, end)
 }
 
 data Entry is Row { id: Int, patch: Text, spot: Spot = Spot { position: 0 } }

@@ -873,7 +873,7 @@ test "a branch gets the commits that its history doesn't list, once each and in 
     log = ["c", "b", "a", "c"].map(digit => commit(digit))
     expect counts(post_commits(ann, log, "old")) == "1 recorded, 2 applied"
     expect counts(post_commits(ann, log, "old")) == "0 recorded, 0 applied"
-    expect history_of("old") == spelled("b*40 c*40 a*40") and history_of("new") == ""
+    expect history_of("old") == spelled("c*40 b*40 a*40") and history_of("new") == ""
     expect counts(post_commits(admin(), log, "new")) == "0 recorded, 3 applied"
   })
 }
@@ -1033,6 +1033,32 @@ test "imports order a history as a plain model does, amid entries that are added
     }
 
     expect history_of("new") == ids.join(" ")
+  })
+}
+
+test "an import that adds to hundreds of crowded places touches few other entries" {
+  set_time_limit(5m)
+  ids = numbered_ids(9000)
+  var rng = random.new(1)
+  with_branches("x", ann => {
+    // Batch after batch goes before the same entry, where there's less room each time.
+    for batch in ids[..6000].chunks(999) { _ = post_ids(ann, batch + [ids[8999]], "old") }
+    for round in 0..6 {
+      before = entries_of("old")
+      from = 2000 + round * 400
+      var call = List<Text>()
+      for at, entry in before[from..from + 50] {
+        call.extend(ids[6000 + round * 400 + at * 8..][..1 + rng.below(8)])
+        call.push(before[rng.below(from)].patch)
+        call.push(entry.patch)
+      }
+
+      call.insert(0, before[from - 1].patch)
+      _ = post_ids(ann, call, "old")
+      expect entries_last_written("old") <= call.size + 5000
+      expect entries_of("old").map(entry => entry.patch)
+        == history_model.after_import(before, call).map(entry => entry.patch)
+    }
   })
 }
 

@@ -1,57 +1,103 @@
 // Keeps a history's entries in order, so that adding some anywhere moves few of the others.
 //
 // An entry that's added at the end gets a `position` of its own. Those added before it share that
-// position, and are told apart by `place`, which leaves gaps. When a gap runs out, only the rest of
-// that `part` of the position has to move, and a part is split before it grows large.
+// position, and are told apart by `place`, which leaves gaps. When a gap runs out, only the next
+// few in that `part` of the position have to shift, and a part is split before it grows large.
 import sql { Row }
 import server/db { Tx }
+import server/row
 import ./access { Applied }
 
 // A history is in order of these three fields.
 pub data Spot is Row { position: Int, part: List<u8> = [], place: Int = 0 }
+pub Spot is Ordered
 
-// A part that has more entries than this is split before it takes another batch.
+// Room for `size` entries, just before the given one, or else at the end.
+pub data Gap { before: Int?, size: Size }
+
+// A part that has more entries than this is due to be split.
 const part_size = 4000
 
-// The gap that's opened before an entry. It can be halved 32 times before anything has to move.
+// The room that's opened at either end of a part.
 const spacing = 1 << 32
 
-// Returns `count` free spots in order, just before `next`, which is some entry's spot.
-pub fn before(edit tx: Tx, history: sql.Writable<Applied>, next: Spot, count: Size) -> List<Spot> {
-  part = split_if_large(edit tx, history, next)
-  same_part = history.where("position = {next.position} and part = {part}")
+// Returns the free spots of all of `gaps`, which are in the history's order. Those at the end get
+// the last positions below `end`.
+pub fn open(edit tx: Tx, history: sql.Writable<Applied>, gaps: [Gap], end: Int) -> List<Spot> {
+  split_largest(edit tx, history, gaps.filter_map(gap => gap.before))
+  var free = List<Spot>()
+  for gap in gaps {
+    free.append(match gap.before {
+      some(entry) => before(edit tx, history, spot_of(edit tx, history, entry), gap.size)
+      none => List.filled_by(gap.size, at => Spot { position: end - gap.size + at })
+    })
+  }
+
+  free
+}
+
+fn spot_of(edit tx: Tx, history: sql.Writable<Applied>, entry: Int) -> Spot {
+  row.required(tx.one<Spot>("select position, part, place from {history} where id = {entry}"))
+}
+
+fn part_of(history: sql.Writable<Applied>, spot: Spot) -> sql.Writable<Applied> {
+  history.where("position = {spot.position} and part = {spot.part}")
+}
+
+// Returns `count` free spots in order, just before `next`, which is some entry's spot. No entry
+// above that one shifts.
+fn before(edit tx: Tx, history: sql.Writable<Applied>, next: Spot, count: Size) -> List<Spot> {
+  same_part = part_of(history, next)
   previous = tx.one<Int>(
     "select place from {same_part} where place < {next.place} order by place desc limit 1"
   ) else next.place - spacing
 
-  var gap = next.place - previous
-  if gap <= count {
-    tx.execute("update {same_part} set place = place + {spacing} where place >= {next.place}")
-    gap += spacing
+  var step = (next.place - previous) / (count + 1)
+  if not is_roomy(next.place - previous, count) {
+    places = tx.all<Int>("select place from {same_part} where place >= {next.place} order by place")
+    var shifted = 1
+    while shifted < places.size and not is_roomy(places[shifted] - previous, count + shifted) {
+      shifted += 1
+    }
+
+    last = places[shifted - 1]
+    step = ((places.get(shifted) else last + spacing) - previous) / (count + shifted + 1)
+    tx.execute("""
+      update {same_part}
+      set place = {previous + step * count} + {step}::bigint * width_bucket(place, {places}::bigint[])
+      where place between {next.place} and {last}
+      """)
   }
 
-  step = gap / (count + 1)
-  List.filled_by(count, at => Spot {
-    position: next.position,
-    part,
-    place: previous + step * (at + 1),
-  })
+  List.filled_by(count, at => Spot { ..next, place: previous + step * (at + 1) })
 }
 
-// Moves the later half of a large part to a new one. Returns the part that `spot` is then in.
-fn split_if_large(edit tx: Tx, history: sql.Writable<Applied>, spot: Spot) -> List<u8> {
-  same_part = history.where("position = {spot.position} and part = {spot.part}")
-  places = tx.all<Int>("select place from {same_part} order by place")
-  if places.size <= part_size { return spot.part }
+// The more entries share a span, the further apart they have to be. So no long run is ever crowded,
+// and a later shift soon reaches room.
+fn is_roomy(span: Int, count: Int) -> Bool { span / (count + 1) > count }
 
+// Of the parts that these entries are in, splits the largest if it's due. Its later half moves to a
+// new part. An import may add to hundreds of parts, and splitting them all could take a minute.
+fn split_largest(edit tx: Tx, history: sql.Writable<Applied>, entries: [Int]) {
+  var sizes = Map<Spot, Int>()
+  for entry in entries {
+    spot = Spot { ..spot_of(edit tx, history, entry), place: 0 }
+    if not sizes.has(spot) {
+      sizes[spot] = row.required(tx.one<Int>("select count(*) from {part_of(history, spot)}"))
+    }
+  }
+
+  largest = sizes.keys().max_by(spot => sizes[spot]) else return
+  if sizes[largest] <= part_size { return }
   following = tx.one<List<u8>>("""
-    select part from {history} where position = {spot.position} and part > {spot.part}
+    select part from {history} where position = {largest.position} and part > {largest.part}
     order by part limit 1
     """)
 
-  (later, middle) = (part_between(spot.part, following else []), places[places.size / 2])
+  same_part = part_of(history, largest)
+  places = tx.all<Int>("select place from {same_part} order by place")
+  (later, middle) = (part_between(largest.part, following else []), places[places.size / 2])
   tx.execute("update {same_part} set part = {later} where place >= {middle}")
-  if spot.place < middle { spot.part } else { later }
 }
 
 // Parts are the digits of fractions, in base 256, so there's always one between two others. None

@@ -34,6 +34,10 @@ def add_commits(digits):
     return status, reply["applied" if status == 200 else "code"]
 
 
+def last_two():
+    return sql("select left(patch, 1) from applied where branch = 1 order by position desc limit 2").split()[::-1]
+
+
 def first_entry():
     return call("GET", f"{ENTRIES}?limit=1")["items"][0]["id"]
 
@@ -68,6 +72,12 @@ with running(), ThreadPoolExecutor(8) as pool:
         assert add_commits("88") == (200, 1) and length() == LIMIT
         assert add_commits("8") == (200, 0)
 
+    with timed("move entries in the full history"):
+        remove_one()
+        assert add_commits("9") == (200, 1) and last_two() == ["8", "9"]
+        assert add_commits("987") == (409, "history_full") and last_two() == ["8", "9"]
+        assert add_commits("98") == (200, 0) and last_two() == ["9", "8"]
+
     with timed("report on the full history"):
         report = call("GET", "/branches/nightly/missing")
         assert [repair["patch"] for repair in report["missing"]] == ids[1000:]
@@ -99,6 +109,7 @@ with running(), ThreadPoolExecutor(8) as pool:
             """)
         for _ in range(3):
             assert add(1) == "409 history_full"
+            assert add_commits("89") == add_commits("98") == (200, 0)
             remove_one()
         assert add(1) == "201" and length() == LIMIT
         call("DELETE", "/branches/nightly", expect=204)

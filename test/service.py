@@ -46,11 +46,11 @@ def sql(statements):
     return done.stdout
 
 
-def load_entries(select):
-    """Adds rows of (branch, position, patch). Their keys are checked all at once, which is faster."""
+def load_entries(select, columns="branch, position, patch"):
+    """Adds rows to the histories. Their keys are checked all at once, which is faster."""
     sql(f"""
         alter table applied drop constraint applied_branch_fkey, drop constraint applied_patch_fkey;
-        insert into applied (branch, position, patch) {select};
+        insert into applied ({columns}) {select};
         analyze patch, link, branch, applied;
         alter table applied add foreign key (branch) references branch on delete cascade,
           add foreign key (patch) references patch;
