@@ -40,6 +40,15 @@ def send_commits(commits, **fields):
     return call("POST", "/commits", {"commits": commits, **fields}, timeout=20)
 
 
+def history(branch):
+    page = call("GET", f"/branches/{branch}/applied")
+    entries = page["items"]
+    while "next" in page:
+        page = call("GET", f"/branches/{branch}/applied?after={page['next']}")
+        entries += page["items"]
+    return entries
+
+
 def sql(statements):
     psql = ["psql", "-qAt", "-v", "ON_ERROR_STOP=1", os.environ["DATABASE_URL"]]
     done = subprocess.run(psql, input=statements, stdout=subprocess.PIPE, text=True, check=True)

@@ -1,0 +1,87 @@
+#!/usr/bin/env python3
+"""Runs README.md's loop for sending a log, just as it's printed, on real repositories."""
+import json
+import os
+import pathlib
+import re
+import subprocess
+import tempfile
+
+from service import TOKEN, call, history, running, send_commits, timed
+
+README = (pathlib.Path(__file__).resolve().parent.parent / "README.md").read_text()
+[API] = re.findall(r"^    api\(\) .*\n", README, re.M)
+[LOOP] = re.findall(r"^    git rev-list .*\n(?:    .*\n)*", README, re.M)
+BRANCH = "/branches/6.1.y"
+
+
+class Repository:
+    def __init__(self, name):
+        self.folder = tempfile.TemporaryDirectory()
+        self.name, self.log, self.messages = name, [], {}
+        self.git("init", "--quiet")
+        self.tree = self.git("write-tree")
+
+    def git(self, *args, input=b""):
+        done = subprocess.run(["git", *args], cwd=self.folder.name, input=input, capture_output=True, check=True)
+        return done.stdout.decode().strip()
+
+    def commit(self, message):
+        """Keeps the message as it is, which `git commit` wouldn't."""
+        parent = f"parent {self.log[-1]}\n" if self.log else ""
+        who = f"{self.name} <> 1 +0000"
+        text = f"tree {self.tree}\n{parent}author {who}\ncommitter {who}\n\n{message}"
+        self.log.append(self.git("hash-object", "-w", "-t", "commit", "--stdin", input=text.encode()))
+        self.messages[self.log[-1]] = message
+        return self.log[-1]
+
+    def send_directly(self, ids):
+        for start in range(0, len(ids), 1000):
+            commits = [{"id": id, "message": self.messages[id]} for id in ids[start:start + 1000]]
+            send_commits(commits, branch="6.1.y")
+
+    def send(self):
+        """Returns each reply's counts of what was recorded and applied."""
+        self.git("update-ref", "refs/heads/linux-6.1.y", self.log[-1])
+        script = API.replace("8080", os.environ["PORT"]) + LOOP
+        environment = {**os.environ, "TOKEN": TOKEN}
+        output = subprocess.check_output(["sh", "-c", script], cwd=self.folder.name, env=environment)
+        replies = json.loads(b"[" + re.sub(rb"}\s*{", b"},{", output) + b"]")
+        return [(reply["recorded"], reply["applied"]) for reply in replies]
+
+
+def start_afresh(name):
+    call("DELETE", BRANCH, expect=204)
+    call("POST", "/branches", {"name": "6.1.y"}, 201)
+    return Repository(name)
+
+
+with running():
+    call("POST", "/branches", {"name": "6.1.y"}, 201)
+
+    with timed("send a fix whose message ends at its tag"):
+        repository = start_afresh("two")
+        a = repository.commit("A\n")
+        b = repository.commit(f"B\n\nFixes: {a}")
+        assert repository.send() == [(2, 2)]
+        assert call("GET", f"/patches/{b}")["fixes"] == [a]
+
+    with timed("send a log of one commit"):
+        for message in ["A\n", "A"]:
+            repository = start_afresh("one")
+            repository.commit(message)
+            assert repository.send() == [(1, 1)]
+
+    with timed("send the last 1,500 commits, and then all 3,500"):
+        repository = start_afresh("long")
+        a = repository.commit("A\n")
+        b = repository.commit(f"B\n\nFixes: {a}\n")
+        for number in range(3, 3500):
+            repository.commit(f"Commit {number}" + ("" if number in (1000, 1999, 2000) else "\n"))
+        repository.commit(f"R\n\nThis reverts commit {b}")
+        repository.send_directly(repository.log[-1500:])
+        repository.send()
+        entries = history("6.1.y")
+        assert [entry["patch"] for entry in entries] == repository.log
+        assert [repair["patch"] for repair in call("GET", f"{BRANCH}/missing")["missing"]] == [b]
+        assert set(repository.send()) == {(0, 0)} and history("6.1.y") == entries
