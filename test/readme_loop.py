@@ -3,11 +3,12 @@
 import json
 import os
 import pathlib
+import random
 import re
 import subprocess
 import tempfile
 
-from service import TOKEN, call, history, running, send_commits, timed
+from service import TOKEN, call, history, running, send_commits, sql, timed
 
 README = (pathlib.Path(__file__).resolve().parent.parent / "README.md").read_text()
 [API] = re.findall(r"^    api\(\) .*\n", README, re.M)
@@ -56,6 +57,22 @@ def start_afresh(name):
     return Repository(name)
 
 
+def draw_commit(draw, repository):
+    """Returns the subject and the links that the commit should be recorded with."""
+    subject = draw.choice(["", "S", "\N{PENGUIN} \"quoted\" \\ %H", "x" * draw.randrange(1, 1000)])
+    fixed = repository.log[-1:] if draw.randrange(2) else []
+    lines = [subject] + ["y" * draw.randrange(4000, 4200)] * draw.randrange(2) + [f"Fixes: {id}" for id in fixed]
+    id = repository.commit("\n".join(lines) + draw.choice(["", "", "\n", "\r\n", "\n\n"]))
+    return f"{id}|{subject or id}|{''.join(fixed)}"
+
+
+def recorded(ids):
+    return sql(f"""
+        select id, subject, target from patch left join link on link.patch = id
+        where id = any('{{{",".join(ids)}}}')
+        """).splitlines()
+
+
 with running():
     call("POST", "/branches", {"name": "6.1.y"}, 201)
 
@@ -85,3 +102,13 @@ with running():
         assert [entry["patch"] for entry in entries] == repository.log
         assert [repair["patch"] for repair in call("GET", f"{BRANCH}/missing")["missing"]] == [b]
         assert set(repository.send()) == {(0, 0)} and history("6.1.y") == entries
+
+    with timed("send drawn logs, of the sizes around a call's, after drawn parts of them"):
+        for seed, size in enumerate([1, 2, 3, 5, 8] * 4 + [998, 999, 1000, 1001, 1999, 2000]):
+            draw, repository = random.Random(seed), start_afresh(f"drawn {seed}")
+            expected = [draw_commit(draw, repository) for _ in range(size)]
+            for _ in range(seed % 3):
+                repository.send_directly(draw.sample(repository.log, draw.randrange(size)))
+            repository.send()
+            assert [entry["patch"] for entry in history("6.1.y")] == repository.log, seed
+            assert sorted(recorded(repository.log)) == sorted(expected), seed
