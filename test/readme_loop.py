@@ -1,5 +1,6 @@
 #!/usr/bin/env python3
 """Runs README.md's loop for sending a log, just as it's printed, on real repositories."""
+import hashlib
 import json
 import os
 import pathlib
@@ -7,6 +8,7 @@ import random
 import re
 import subprocess
 import tempfile
+import zlib
 
 from service import TOKEN, call, history, running, send_commits, sql, timed
 
@@ -23,18 +25,22 @@ class Repository:
         self.git("init", "--quiet")
         self.tree = self.git("write-tree")
 
-    def git(self, *args, input=b""):
-        done = subprocess.run(["git", *args], cwd=self.folder.name, input=input, capture_output=True, check=True)
-        return done.stdout.decode().strip()
+    def git(self, *args):
+        return subprocess.check_output(["git", *args], cwd=self.folder.name, text=True).strip()
 
     def commit(self, message):
         """Keeps the message as it is, which `git commit` wouldn't."""
         parent = f"parent {self.log[-1]}\n" if self.log else ""
         who = f"{self.name} <> 1 +0000"
-        text = f"tree {self.tree}\n{parent}author {who}\ncommitter {who}\n\n{message}"
-        self.log.append(self.git("hash-object", "-w", "-t", "commit", "--stdin", input=text.encode()))
-        self.messages[self.log[-1]] = message
-        return self.log[-1]
+        text = f"tree {self.tree}\n{parent}author {who}\ncommitter {who}\n\n{message}".encode()
+        stored = b"commit %d\0%b" % (len(text), text)
+        id = hashlib.sha1(stored).hexdigest()
+        path = pathlib.Path(self.folder.name, ".git", "objects", id[:2], id[2:])
+        path.parent.mkdir(exist_ok=True)
+        path.write_bytes(zlib.compress(stored))
+        self.log.append(id)
+        self.messages[id] = message
+        return id
 
     def send_directly(self, ids):
         for start in range(0, len(ids), 1000):
