@@ -40,6 +40,7 @@
 21. Once I've sent my whole log as README.md shows, my history has all of its commits in the log's order,
     whatever I'd imported before.
 22. Sending that log again, or any stretch of it, moves nothing.
+23. No report is slow just because its records are new.
 
 ## Other rules
 - A link has to name recorded patches. Outside a tag, ids are compared exactly, so a short hash isn't

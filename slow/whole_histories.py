@@ -34,3 +34,11 @@ with running():
     with timed("list them all on a page"):
         page = call("GET", "/branches", timeout=130)
         assert [branch["missing_count"] for branch in page["items"]] == list(range(1000, 0, -100))
+    with timed("load another, which Postgres's statistics know nothing of"):
+        sql("""
+            alter table applied set (autovacuum_enabled = off);
+            insert into branch (name, keeper, next_position) values ('new', 1, 2000001);
+            insert into applied (branch, position, patch) select 11, position, patch from applied where branch = 1;
+            """)
+    with timed("report on that"):
+        assert len(call("GET", "/branches/new/missing")["missing"]) == 1000

@@ -125,14 +125,43 @@ fn report_on_flagged(
   })
 }
 
+// ## Loading
+// Postgres's statistics may know nothing of the newest records. It then takes many rows for one or
+// two, and may go through them again for each row of another table. So each statement says how to
+// search.
+
+type Search =
+  | lookups  // For a statement in which `offset 0` makes each step a lookup by index.
+  | joins    // Postgres chooses, by the tables' present sizes.
+  | passes   // Each table is gone through just once.
+
+fn search_by(edit tx: Tx, search: Search) {
+  // A plan that's kept from an earlier call is for the tables as they were. Postgres also only
+  // hashes a list if it plans with that in hand.
+  _ = tx.one<Text>("""
+    select set_config('plan_cache_mode', 'force_custom_plan', true) || set_config('jit', 'off', true)
+      || set_config('enable_seqscan', {search != :lookups}::text, true)
+      || set_config('enable_nestloop', {search != :passes}::text, true)
+    """)
+}
+
+// Looking up a history's patch takes about as long as passing over this many.
+const lookup_cost = 20
+
+// Postgres takes a new branch's history for empty, and would look up its patches however many there
+// are.
+fn search_histories(edit tx: Tx, branch_ids: [Int]) {
+  ends = tx.all<Int>("select next_position from {access.branches()} where id = any({branch_ids})")
+  patch_count =
+    tx.one<Int>("select number from {access.patches()} order by number desc limit 1") else 0
+  search_by(edit tx, if ends.sum() > patch_count / lookup_cost { :passes } else { :joins })
+}
+
 data LastStep is Row { branch: Int, step: Step }
 
 // All that a report needs of `entries`, however many there are: each branch's last step on each
 // base that `fixes` name. No two of a branch's steps share a base, so their order doesn't matter.
-fn last_steps(edit tx: Tx, entries: sql.Rows<Applied>, fixes: [Fix]) -> sql.Rows<LastStep> {
-  // Postgres only hashes the bases if it plans with them in hand. Otherwise it may compare every
-  // patch with each of them.
-  _ = tx.one<Text>("select set_config('plan_cache_mode', 'force_custom_plan', true)")
+fn last_steps(entries: sql.Rows<Applied>, fixes: [Fix]) -> sql.Rows<LastStep> {
   bases = Set.of(fixes.flat_map(fix => [fix.repair.base, fix.cause.base])).into_list()
   """
     select distinct on (applied.branch, patch.base)
@@ -147,7 +176,8 @@ data SharedStep is Row { step: Step, branches: List<Int> }
 
 // Loads these branches' last steps. One that several of them took is loaded once.
 fn load_steps(edit tx: Tx, branch_ids: [Int], fixes: [Fix]) -> List<SharedStep> {
-  steps = last_steps(edit tx, access.histories().where("branch = any({branch_ids})"), fixes)
+  search_histories(edit tx, branch_ids)
+  steps = last_steps(access.histories().where("branch = any({branch_ids})"), fixes)
   tx.all<SharedStep>("""
     select patch, base, is_reversal, array_agg(branch) as branches
     from {steps} last group by patch, base, is_reversal
@@ -167,7 +197,8 @@ data BranchStep is Row { branch: Text, step: Step }
 
 // Loads every branch's last steps.
 fn load_steps_near(edit tx: Tx, fixes: [Fix]) -> List<BranchStep> {
-  steps = last_steps(edit tx, access.histories(), fixes)
+  search_by(edit tx, :joins)
+  steps = last_steps(access.histories(), fixes)
   tx.all<BranchStep>("""
     select branch.name as branch, last.patch, last.base, last.is_reversal
     from {steps} last join {access.branches()} on branch.id = last.branch
@@ -177,6 +208,7 @@ fn load_steps_near(edit tx: Tx, fixes: [Fix]) -> List<BranchStep> {
 
 // Loads each change that one of these branches has made, and that some patch fixes.
 fn load_causes(edit tx: Tx, branch_ids: [Int]) -> List<Change> {
+  search_histories(edit tx, branch_ids)
   recorded = access.patches()
   tx.all<Change>("""
     select distinct fixed.base, fixed.is_reversal
@@ -201,6 +233,7 @@ data FixRow is Row {
 // Beside the fixes, `found` has a row with no patch for each change that's reached. Only those rows
 // are searched from, so a change is searched once, however many bugs it fixes.
 fn load_fixes(edit tx: Tx, causes: [Change]) -> List<Fix> {
+  search_by(edit tx, :lookups)
   (recorded, links) = (access.patches(), access.links())
   (bases, reversals) = (causes.map(cause => cause.base), causes.map(cause => cause.is_reversal))
   rows = tx.all<FixRow>("""
@@ -213,10 +246,10 @@ fn load_fixes(edit tx: Tx, causes: [Change]) -> List<Fix> {
       from found, lateral (
         select distinct on (fixer.base, fixer.is_reversal) fixer.base, fixer.is_reversal,
           link.patch, link.target, fixer.number as first, fixed.number as second
-        from {recorded} fixed
-        join {links} on link.target = fixed.id and link.kind = 'fixes'
-        join {recorded} fixer on fixer.id = link.patch
-        where fixed.base = found.base and fixed.is_reversal = found.is_reversal
+        from (select * from {recorded} where base = found.base offset 0) fixed,
+          lateral (select * from {links} where target = fixed.id and kind = 'fixes' offset 0) link,
+          lateral (select * from {recorded} where id = link.patch offset 0) fixer
+        where fixed.is_reversal = found.is_reversal
         order by fixer.base, fixer.is_reversal, fixer.number, fixed.number) fix,
       lateral (values
         (fix.patch, fix.target, found.base, found.is_reversal, fix.first, fix.second),
@@ -235,20 +268,23 @@ fn load_fixes(edit tx: Tx, causes: [Change]) -> List<Fix> {
 // Finds which of the repairs in `fixes` are withdrawn. The fix that disputes a base needn't be
 // among them, so it's looked for in all of the records, and every report gets the same answer.
 fn load_withdrawals(edit tx: Tx, request: Request, fixes: [Fix]) -> Withdrawals {
+  search_by(edit tx, :lookups)
   (recorded, links) = (access.patches(), access.links())
   derivations = tx.all<Derivation>("""
     select link.patch, link.target as source, link.kind = 'undoes' as undoes
-    from {recorded} derived join {links} on link.patch = derived.id and link.kind <> 'fixes'
-    where derived.base in (
-      select fixer.base
-      from {recorded} fixer join {links} on link.patch = fixer.id and link.kind = 'fixes'
-      where fixer.is_reversal and fixer.base = any({fixes.map(fix => fix.repair.base)}))
+    from (
+      select distinct base from {recorded} fixer
+      where is_reversal and base = any({fixes.map(fix => fix.repair.base)})
+        and exists (select from {links} where patch = fixer.id and kind = 'fixes' offset 0)) disputed,
+      lateral (select id from {recorded} where base = disputed.base offset 0) derived,
+      lateral (select * from {links} where patch = derived.id and kind <> 'fixes' offset 0) link
     """)
 
   request.compute(() => Withdrawals.of(derivations))
 }
 
 fn load_candidates(edit tx: Tx, changes: [Change]) -> List<Candidate> {
+  search_by(edit tx, :lookups)
   links = access.links()
   tx.all<Candidate>("""
     select id, number, subject, base, is_reversal,
