@@ -1062,6 +1062,29 @@ test "an import that adds to hundreds of crowded places touches few other entrie
   })
 }
 
+// ## Paging through a history
+
+fn get_page(limit: Int, after: Text?) -> Reply {
+  admin().get("/branches/old/applied?limit={limit}&after={after else ""}")
+}
+
+test "paging reads each entry once, though one is added before another meanwhile" {
+  with_branches("a", ann => {
+    last = apply(ann, "old", "a").int_at("entries.0")
+    for _ in 0..4 { _ = apply(ann, "old", "a ".repeat(1000), before: last) }
+    var read = List<Entry>(), after: Text? = none
+    for number in 0..5 {
+      if number == 3 { _ = apply(ann, "old", "a", before: last) }
+      page = json.decode<EntryPage>(get_page(1000, after).body)
+      read.extend(page.items)
+      after = page.next
+    }
+
+    expect after is none and read.size == 4002
+    expect read == entries_of("old")
+  })
+}
+
 // ## Tags
 
 // Such as "b*40 fixes a*12 waiting, c*40 fixes b*12 circular", but written out.
