@@ -1085,6 +1085,62 @@ test "paging reads each entry once, though one is added before another meanwhile
   })
 }
 
+type Meanwhile = removals | additions | anything
+
+test "whatever happens between pages, an entry that stays in its place is read once, and in order" {
+  set_time_limit(5m)
+  (meanwhile, seed) = (each(Meanwhile.all), each(0..3))
+  var rng = random.new(seed)
+  (ids, last) = (numbered_ids(3996), "f".repeat(40))
+  with_branches("x", ann => {
+    // These pile up before one entry, so it takes few more to shift them.
+    for batch in ids.chunks(999) { _ = post_ids(ann, batch + [last], "old") }
+    var history = entries_of("old"), steady = Set.of(history.map(entry => entry.id))
+    var read = List<Int>(), after: Text? = none
+    loop {
+      reply = get_page(1 + rng.below(700), after)
+      if reply.status() == 409 {
+        expect meanwhile == :anything and not steady.has(read[read.size - 1])
+        after = none
+        read.clear()
+        continue
+      }
+
+      page = json.decode<EntryPage>(reply.body)
+      read.extend(page.items.map(entry => entry.id))
+      after = page.next else break
+
+      // Each change is at the end of the page, or close to it.
+      end = history.find(page.items[page.items.size - 1]) else panic("it has just been read")
+      for _ in 0..rng.below(4) {
+        at = if rng.below(2) == 0 { end } else { max(end + rng.below(9) - 4, 0) }
+        entry = history.get(at) else continue
+        match (meanwhile, rng.below(4)) {
+          (:removals, _) | (:anything, 0) => {
+            expect ann.delete("/branches/old/applied/{entry.id}").status() == 204
+            _ = history.remove(at)
+            _ = steady.swap_remove(entry.id)
+          }
+          (:anything, 1) => if entry.patch != "x"
+              and history[at + 1..].any(below => below.patch == last) {
+            _ = post_ids(ann, [last, entry.patch], "old")  // This moves it to the end.
+            history = entries_of("old")
+            _ = steady.swap_remove(entry.id)
+          }
+          else => {
+            added = apply(ann, "old", "x ".repeat(1 + rng.below(100)), before: entry.id)
+            entries = json.decode<Added>(added.body).entries.map(id => Entry { id, patch: "x" })
+            history = history[..at] + entries + history[at..]
+          }
+        }
+      }
+    }
+
+    expect read.filter(id => steady.has(id))
+      == history.map(entry => entry.id).filter(id => steady.has(id))
+  })
+}
+
 // ## Tags
 
 // Such as "b*40 fixes a*12 waiting, c*40 fixes b*12 circular", but written out.
