@@ -41,6 +41,7 @@
     whatever I'd imported before.
 22. Sending that log again, or any stretch of it, moves nothing.
 23. No report is slow just because its records are new.
+24. Paging never repeats or skips an entry that stayed in its place, and removals alone never stop it.
 
 ## Other rules
 - A link has to name recorded patches. Outside a tag, ids are compared exactly, so a short hash isn't

@@ -128,6 +128,9 @@ pub Migrations is db.Schema {
           set_by bigint not null references account)
         """,
     ),
+    // These tell whether a spot is still what it was when a page ended there.
+    db.step("add_branch_shifts", "alter table branch add shifts bigint not null default 0"),
+    db.step("add_applied_moves", "alter table applied add moves bigint not null default 0"),
   ]
 }
 

@@ -1085,6 +1085,40 @@ test "paging reads each entry once, though one is added before another meanwhile
   })
 }
 
+test "a page only loses its place if its last entry has gone, and others have shifted too" {
+  (is_moved, has_shifted) = (each(false, true), each(false, true))
+  with_branches("x", ann => {
+    _ = post_commits(ann, log_of("1 2 3 4"), "old")
+    (entries, next) = (entries_of("old"), get_page(2, none).text_at("next"))
+    if is_moved {
+      _ = post_commits(ann, log_of("3 2 4"), "old")
+    } else {
+      _ = ann.delete("/branches/old/applied/{entries[1].id}")
+    }
+
+    for _ in 0..if has_shifted { 3 } else { 1 } {
+      _ = apply(ann, "old", "x ".repeat(1000), before: entries[0].id)
+    }
+
+    reply = get_page(1, next)
+    if has_shifted {
+      expect refusal(reply) == "409 place_lost"
+    } else {
+      expect column(reply, "items", "patch") == ids_of("3")
+    }
+  })
+}
+
+test "a page's `next` is refused if it's been mangled" {
+  with_branches("a", ann => {
+    _ = apply(ann, "old", "a a")
+    next = get_page(1, none).text_at("next")
+    for after in ["typo", "1.0.0.typo", "1.0.0.", "x{next}", "{next}.1"] {
+      expect get_page(1, after).status() == 400
+    }
+  })
+}
+
 type Meanwhile = removals | additions | anything
 
 test "whatever happens between pages, an entry that stays in its place is read once, and in order" {
@@ -1096,7 +1130,7 @@ test "whatever happens between pages, an entry that stays in its place is read o
     // These pile up before one entry, so it takes few more to shift them.
     for batch in ids.chunks(999) { _ = post_ids(ann, batch + [last], "old") }
     var history = entries_of("old"), steady = Set.of(history.map(entry => entry.id))
-    var read = List<Int>(), after: Text? = none
+    var read = List<Int>(), after: Text? = none, changes_left = 60
     loop {
       reply = get_page(1 + rng.below(700), after)
       if reply.status() == 409 {
@@ -1112,7 +1146,8 @@ test "whatever happens between pages, an entry that stays in its place is read o
 
       // Each change is at the end of the page, or close to it.
       end = history.find(page.items[page.items.size - 1]) else panic("it has just been read")
-      for _ in 0..rng.below(4) {
+      for _ in 0..min(rng.below(8), changes_left) {
+        changes_left -= 1
         at = if rng.below(2) == 0 { end } else { max(end + rng.below(9) - 4, 0) }
         entry = history.get(at) else continue
         match (meanwhile, rng.below(4)) {
@@ -1128,7 +1163,7 @@ test "whatever happens between pages, an entry that stays in its place is read o
             _ = steady.swap_remove(entry.id)
           }
           else => {
-            added = apply(ann, "old", "x ".repeat(1 + rng.below(100)), before: entry.id)
+            added = apply(ann, "old", "x ".repeat(1 + rng.below(200)), before: entry.id)
             entries = json.decode<Added>(added.body).entries.map(id => Entry { id, patch: "x" })
             history = history[..at] + entries + history[at..]
           }

@@ -21,19 +21,25 @@ const part_size = 4000
 // The room that's opened at either end of a part.
 const spacing = 1 << 32
 
-// Returns the free spots of all of `gaps`, which are in the history's order. Those at the end get
-// the last positions below `end`.
-pub fn open(edit tx: Tx, history: sql.Writable<Applied>, gaps: [Gap], end: Int) -> List<Spot> {
-  split_largest(edit tx, history, gaps.filter_map(gap => gap.before))
-  var free = List<Spot>()
+pub data Room {
+  free: List<Spot>,
+  has_shifted: Bool,  // Whether some entries were given other spots, in the same order.
+}
+
+// Frees spots for all of `gaps`, which are in the history's order. Those at the end get the last
+// positions below `end`.
+pub fn open(edit tx: Tx, history: sql.Writable<Applied>, gaps: [Gap], end: Int) -> Room {
+  has_shifted = split_largest(edit tx, history, gaps.filter_map(gap => gap.before))
+  var room = Room { free: [], has_shifted }
   for gap in gaps {
-    free.append(match gap.before {
-      some(entry) => before(edit tx, history, spot_of(edit tx, history, entry), gap.size)
-      none => List.filled_by(gap.size, at => Spot { position: end - gap.size + at })
-    })
+    match gap.before {
+      some(entry) => room.add_before(edit tx, history, spot_of(edit tx, history, entry), gap.size)
+      none =>
+        room.free.append(List.filled_by(gap.size, at => Spot { position: end - gap.size + at }))
+    }
   }
 
-  free
+  room
 }
 
 fn spot_of(edit tx: Tx, history: sql.Writable<Applied>, entry: Int) -> Spot {
@@ -44,9 +50,15 @@ fn part_of(history: sql.Writable<Applied>, spot: Spot) -> sql.Writable<Applied> 
   history.where("position = {spot.position} and part = {spot.part}")
 }
 
-// Returns `count` free spots in order, just before `next`, which is some entry's spot. No entry
-// above that one shifts.
-fn before(edit tx: Tx, history: sql.Writable<Applied>, next: Spot, count: Size) -> List<Spot> {
+// Frees `count` spots just before `next`, which is some entry's spot. No entry above that one
+// shifts.
+fn Room.add_before(
+  edit self,
+  edit tx: Tx,
+  history: sql.Writable<Applied>,
+  next: Spot,
+  count: Size,
+) {
   same_part = part_of(history, next)
   previous = tx.one<Int>(
     "select place from {same_part} where place < {next.place} order by place desc limit 1"
@@ -67,18 +79,20 @@ fn before(edit tx: Tx, history: sql.Writable<Applied>, next: Spot, count: Size) 
       set place = {previous + step * count} + {step}::bigint * width_bucket(place, {places}::bigint[])
       where place between {next.place} and {last}
       """)
+    @has_shifted = true
   }
 
-  List.filled_by(count, at => Spot { ..next, place: previous + step * (at + 1) })
+  @free.append(List.filled_by(count, at => Spot { ..next, place: previous + step * (at + 1) }))
 }
 
 // The more entries share a span, the further apart they have to be. So no long run is ever crowded,
 // and a later shift soon reaches room.
 fn is_roomy(span: Int, count: Int) -> Bool { span / (count + 1) > count }
 
-// Of the parts that these entries are in, splits the largest if it's due. Its later half moves to a
-// new part. An import may add to hundreds of parts, and splitting them all could take a minute.
-fn split_largest(edit tx: Tx, history: sql.Writable<Applied>, entries: [Int]) {
+// Of the parts that these entries are in, splits the largest if it's due, and says whether it was.
+// Its later half moves to a new part. An import may add to hundreds of parts, and splitting them
+// all could take a minute.
+fn split_largest(edit tx: Tx, history: sql.Writable<Applied>, entries: [Int]) -> Bool {
   var sizes = Map<Spot, Int>()
   for entry in entries {
     spot = Spot { ..spot_of(edit tx, history, entry), place: 0 }
@@ -87,8 +101,8 @@ fn split_largest(edit tx: Tx, history: sql.Writable<Applied>, entries: [Int]) {
     }
   }
 
-  largest = sizes.keys().max_by(spot => sizes[spot]) else return
-  if sizes[largest] <= part_size { return }
+  largest = sizes.keys().max_by(spot => sizes[spot]) else return false
+  if sizes[largest] <= part_size { return false }
   following = tx.one<List<u8>>("""
     select part from {history} where position = {largest.position} and part > {largest.part}
     order by part limit 1
@@ -98,6 +112,7 @@ fn split_largest(edit tx: Tx, history: sql.Writable<Applied>, entries: [Int]) {
   places = tx.all<Int>("select place from {same_part} order by place")
   (later, middle) = (part_between(largest.part, following else []), places[places.size / 2])
   tx.execute("update {same_part} set part = {later} where place >= {middle}")
+  true
 }
 
 // Parts are the digits of fractions, in base 256, so there's always one between two others. None
