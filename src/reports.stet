@@ -133,15 +133,13 @@ fn report_on_flagged(
 type Search =
   | lookups  // For a statement in which `offset 0` makes each step a lookup by index.
   | joins    // Postgres chooses, by the tables' present sizes.
-  | passes   // Each table is gone through just once.
 
 fn search_by(edit tx: Tx, search: Search) {
   // A plan that's kept from an earlier call is for the tables as they were. Postgres also only
   // hashes a list if it plans with that in hand.
   _ = tx.one<Text>("""
     select set_config('plan_cache_mode', 'force_custom_plan', true) || set_config('jit', 'off', true)
-      || set_config('enable_seqscan', {search != :lookups}::text, true)
-      || set_config('enable_nestloop', {search != :passes}::text, true)
+      || set_config('enable_seqscan', {search == :joins}::text, true)
     """)
 }
 
@@ -149,12 +147,18 @@ fn search_by(edit tx: Tx, search: Search) {
 const lookup_cost = 20
 
 // Postgres takes a new branch's history for empty, and would look up its patches however many there
-// are.
-fn search_histories(edit tx: Tx, branch_ids: [Int]) {
+// are. So it isn't shown the ids of long histories, and takes each for an average one.
+fn histories_of(edit tx: Tx, branch_ids: [Int]) -> sql.Rows<Applied> {
   ends = tx.all<Int>("select next_position from {access.branches()} where id = any({branch_ids})")
   patch_count =
     tx.one<Int>("select number from {access.patches()} order by number desc limit 1") else 0
-  search_by(edit tx, if ends.sum() > patch_count / lookup_cost { :passes } else { :joins })
+  access.histories().where(
+    if ends.sum() > patch_count / lookup_cost {
+      "branch in (select * from unnest({branch_ids}::bigint[]))"
+    } else {
+      "branch = any({branch_ids})"
+    }
+  )
 }
 
 data LastStep is Row { branch: Int, step: Step }
@@ -176,8 +180,8 @@ data SharedStep is Row { step: Step, branches: List<Int> }
 
 // Loads these branches' last steps. One that several of them took is loaded once.
 fn load_steps(edit tx: Tx, branch_ids: [Int], fixes: [Fix]) -> List<SharedStep> {
-  search_histories(edit tx, branch_ids)
-  steps = last_steps(access.histories().where("branch = any({branch_ids})"), fixes)
+  search_by(edit tx, :joins)
+  steps = last_steps(histories_of(edit tx, branch_ids), fixes)
   tx.all<SharedStep>("""
     select patch, base, is_reversal, array_agg(branch) as branches
     from {steps} last group by patch, base, is_reversal
@@ -208,15 +212,14 @@ fn load_steps_near(edit tx: Tx, fixes: [Fix]) -> List<BranchStep> {
 
 // Loads each change that one of these branches has made, and that some patch fixes.
 fn load_causes(edit tx: Tx, branch_ids: [Int]) -> List<Change> {
-  search_histories(edit tx, branch_ids)
-  recorded = access.patches()
+  search_by(edit tx, :joins)
+  (recorded, entries) = (access.patches(), histories_of(edit tx, branch_ids))
   tx.all<Change>("""
     select distinct fixed.base, fixed.is_reversal
     from {recorded} fixed join {access.links()} on link.target = fixed.id and link.kind = 'fixes'
     where (fixed.base, fixed.is_reversal) in (
       select made.base, made.is_reversal
-      from {access.histories()} join {recorded} made on made.id = applied.patch
-      where applied.branch = any({branch_ids}))
+      from {entries} join {recorded} made on made.id = applied.patch)
     """)
 }
 
