@@ -11,8 +11,12 @@ import time
 TOKEN = secrets.token_hex(16)
 
 
-def send(method, path, body=None, token=TOKEN, timeout=60):
-    connection = http.client.HTTPConnection("127.0.0.1", int(os.environ["PORT"]), timeout=timeout)
+def port_of(server):
+    return int(os.environ["PORT"]) + server
+
+
+def send(method, path, body=None, token=TOKEN, timeout=60, server=0):
+    connection = http.client.HTTPConnection("127.0.0.1", port_of(server), timeout=timeout)
     with contextlib.closing(connection):
         headers = {"Authorization": f"Bearer {token}", "Content-Type": "application/json"}
         connection.request(method, path, None if body is None else json.dumps(body), headers)
@@ -70,13 +74,15 @@ def load_entries(select, columns="branch, position, patch"):
 
 
 @contextlib.contextmanager
-def running():
-    server = subprocess.Popen([os.environ["PROGRAM"]], env={**os.environ, "ADMIN_TOKEN": TOKEN})
+def running(number=0):
+    """Servers with different numbers share the database."""
+    settings = {"ADMIN_TOKEN": TOKEN, "PORT": str(port_of(number))}
+    server = subprocess.Popen([os.environ["PROGRAM"]], env={**os.environ, **settings})
     try:
         deadline = time.monotonic() + 60
         while True:
             try:
-                call("GET", "/healthz")
+                call("GET", "/healthz", server=number)
                 break
             except ConnectionError:
                 assert server.poll() is None and time.monotonic() < deadline, "it didn't start"
