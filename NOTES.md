@@ -42,6 +42,7 @@
 22. Sending that log again, or any stretch of it, moves nothing.
 23. No report is slow just because its records are new.
 24. Paging never repeats or skips an entry that stayed in its place, and removals alone never stop it.
+25. No write of mine is refused for conflicting with others, however many servers share the database.
 
 ## Other rules
 - A link has to name recorded patches. Outside a tag, ids are compared exactly, so a short hash isn't
@@ -96,5 +97,6 @@
   a patch that fits is recorded, and when a new link, even one made by hand, alters the change that
   either of its ends makes. Retracting a link tries no tags.
 - A hash of another length is another tag, so it can make a link again that was retracted.
-- An import that keeps conflicting with other writes makes them wait, for up to ten seconds. A call
-  that needs longer, as to link over 30,000 waiting tags, may get 503 if those writes never let up.
+- Imports, and writes of patches and links, take turns in the order that they come, so each may wait
+  for one import from each server. Nothing cuts a turn short, so linking 200,000 waiting tags holds the
+  others up for about a minute. A write to a branch only waits for those to that branch, for up to 30 s.

@@ -131,7 +131,7 @@ fn plan(ids: [Text], listed: Map<Text, Entry>) -> (List<Text>, List<Gap>) {
 }
 
 // Returns free spots for `gaps`, which are in the history's order. `new_count` of them are for new
-// entries. Each call updates the branch's row, so two that come at once take turns.
+// entries.
 fn make_room(
   edit tx: Tx,
   user: MaybeStaff<Text>,

@@ -23,11 +23,13 @@ pub fn find(edit tx: Tx, name: Str) -> Branch {
   error.found(tx.one<Branch>("select * from {access.branches()} where name = {name}"))
 }
 
-// The same, but it fails with 403 unless the user may change the branch.
+// The same, but it fails with 403 unless the user may change the branch. It locks the branch, so
+// writes to one branch or its history take turns.
 pub fn find_kept(edit tx: Tx, user: MaybeStaff<Text>, name: Str) -> Branch {
-  id = find(edit tx, name).id
-  tx.find<Branch>(access.kept_branches(user), id)
-    else fail error.forbidden("Only a branch's keeper, or staff, can change it.")
+  tx.find_for_update<Branch>(access.kept_branches(user), find(edit tx, name).id) else {
+    _ = find(edit tx, name)  // It may have been deleted during the wait.
+    fail error.forbidden("Only a branch's keeper, or staff, can change it.")
+  }
 }
 
 data NewBranch is Json { name: BranchName }

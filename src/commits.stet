@@ -29,8 +29,8 @@ type Commits = List<Commit> where 1 <= it.size <= 1000
 data Log is Json { commits: Commits, branch: BranchName? = none }
 data Imported is Json { recorded: Int, applied: Int, unlinked: List<Unlinked> }
 
-// Two imports at once always conflict, so all but one would be run again, and some until they got
-// 503. They take turns before they begin their transactions, which a `change` route can't do.
+// Imports queue before they begin their transactions, which a `change` route can't do. So only one
+// on each server holds a connection, or is ahead of another write.
 fn add_commits(user: MaybeStaff<Text>, request: Request, log: Log) -> Imported {
   contents = log.contents()
   key = request.header("idempotency-key").map(text => {
@@ -72,6 +72,7 @@ fn save(
   contents: Contents,
   branch_name: BranchName?,
 ) -> Imported {
+  database.lock_records(edit tx)
   database.prefer_indexes(edit tx)
   ids = contents.subjects.keys()
   branch = branch_name.map(name => find_branch(edit tx, user, name))

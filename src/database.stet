@@ -134,6 +134,14 @@ pub Migrations is db.Schema {
   ]
 }
 
+// A write to the patches, links or tags calls this before it reads any of them. Such writes take
+// turns across all servers, in the order that they come, so none conflicts with another or is run
+// again.
+pub fn lock_records(edit tx: Tx) {
+  // A lock belongs to the whole database, which another installation may share.
+  tx.execute("select pg_advisory_xact_lock(hashtext('records in ' || current_schema()))")
+}
+
 // For the rest of a transaction that looks up many rows by their keys. An import outgrows
 // Postgres's statistics within seconds, and it would then scan a table that it took for empty, once
 // for each key. It would also take longer to compile such a statement than to run it.

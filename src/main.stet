@@ -29,6 +29,31 @@ fn add_routes(edit router: http.Router<Text>) {
   router.health("/healthz", () => true)
 }
 
+// Every write to the records follows their lock, and every write to a history follows its branch's.
+claim before access.writable_patches() inside db.change, db.transaction {
+  database.lock_records called
+}
+
+claim before access.writable_links(_) inside db.change, db.transaction {
+  database.lock_records called
+}
+
+claim before access.links_for_senders() inside db.change, db.transaction {
+  database.lock_records called
+}
+
+claim before access.writable_tags() inside db.change, db.transaction {
+  database.lock_records called
+}
+
+claim before access.writable_unlinked() inside db.change, db.transaction {
+  database.lock_records called
+}
+
+claim before access.kept_history(_, _) inside db.change, db.transaction {
+  branches.find_kept returned _
+}
+
 // HOSTS lists the names that the server answers to, and DATABASE_URL names the database.
 fn main() {
   system.private_file_modes()  // so that this machine's other users can't read what it saves
@@ -45,13 +70,10 @@ fn main() {
   // Check the settings first, since a migration can't be undone.
   http_config.validate(host)
 
-  // Transactions behave as if they ran one at a time, across all copies of the server. So what a
-  // handler has checked is still true when it commits.
-  var opened = db.open_from_settings(db.all_serializable())
-
-  // An import that keeps conflicting with other writes has them wait while it runs alone. It only
-  // gets to if it takes less than this.
-  opened.max_write_pause = 10s
+  // What a handler has checked is still true when it commits, because it first takes one of the
+  // locks that the claims above name. At the serializable level, an import conflicts with nearly
+  // every other write.
+  var opened = db.open_from_settings(db.all_read_committed())
   opened.migrate<database.Migrations>()
 
   // Up to four cores serve requests. They share what's created above, and the database's

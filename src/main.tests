@@ -194,6 +194,16 @@ test "a mark that two members set at once belongs to just one of them" {
   })
 }
 
+test "a mark that's taken off twice at once is missing for one of them" {
+  with_server(() => {
+    ann = add_member("ann")
+    record(ann, "a")
+    _ = mark(ann, "a")
+    statuses = simulate(only: [], () => tasks.map_index(2, _ => unmark(ann, "a")))
+    expect statuses.sorted() == [204, 404]
+  })
+}
+
 test "a patch that was stored before there were marks starts unmarked" {
   test_db.run(main, database.Migrations.steps[..12], inserts: [stored_history], () => {
     expect not is_marked("a") and unmark(admin(), "a") == 404
@@ -1058,6 +1068,36 @@ test "an import that adds to hundreds of crowded places touches few other entrie
       expect entries_last_written("old") <= call.size + 5000
       expect entries_of("old").map(entry => entry.patch)
         == history_model.after_import(before, call).map(entry => entry.patch)
+    }
+  })
+}
+
+test "a log and a change by hand that are sent at once end as if one had come first" {
+  change = each("add", "remove", "delete", "hand over")
+  with_branches("x", ann => {
+    _ = post_commits(ann, log_of("2 1"), "old")
+    first = entries_of("old")[0].id
+    statuses = simulate(only: [], () => {
+      tasks.map_index(2, i => match (i, change) {
+        (0, _) => post_commits(ann, log_of("1 2 3"), "old").status()
+        (_, "add") => apply(admin(), "old", "x", before: first).status()
+        (_, "remove") => admin().delete("/branches/old/applied/{first}").status()
+        (_, "delete") => admin().delete("/branches/old").status()
+        else => admin().put("/branches/old/keeper", `{"account":1}`).status()
+      })
+    })
+
+    if change == "delete" {
+      expect statuses is [200 | 422, 204]
+      return
+    }
+
+    outcome =
+      "{statuses[0]} {statuses[1]}: {entries_of("old").map(entry => entry.patch[..1]).join(" ")}"
+    match change {
+      "add" => expect outcome is "200 201: x 1 2 3" | "200 201: 1 x 2 3"
+      "remove" => expect outcome is "200 204: 1 2 3" | "200 204: 1 3"
+      else => expect outcome is "200 204: 1 2 3" | "403 204: 2 1"
     }
   })
 }

@@ -18,10 +18,10 @@ pub fn add_routes(edit router: http.Router<Text>) {
   router.with(tags.limits, group => {
     group.change("POST /patches", add_patch)
     group.change("PUT /patches/:id/:kind/:target", add_link)
+    group.change("DELETE /patches/:id/:kind/:target", retract_link)
   })
 
   router.query("GET /patches/:id", show_patch)
-  router.change("DELETE /patches/:id/:kind/:target", retract_link)
   router.change("PUT /patches/:id/urgent", set_mark)
   router.change("DELETE /patches/:id/urgent", remove_mark)
 }
@@ -50,6 +50,7 @@ data NewPatch is Json {
 data Added is Json, Row { id: Id<Patches> }
 
 fn add_patch(user: MaybeStaff<Text>, edit tx: Tx, new: NewPatch) -> Created<Added> {
+  database.lock_records(edit tx)
   database.prefer_indexes(edit tx)
   added = tx.execute_one<Added>("""
     insert into {access.writable_patches()} (id, subject, base, is_reversal, recorded_by)
@@ -140,6 +141,7 @@ fn patches_of(found: [Link], kind: Kind) -> List<Text> {
 }
 
 fn add_link(user: MaybeStaff<Text>, edit tx: Tx, id: PatchId, kind: Kind, target: PatchId) {
+  database.lock_records(edit tx)
   database.prefer_indexes(edit tx)
   link = Link { patch: find(edit tx, id).id, kind, target: find(edit tx, target).id }
   moved = links.add(edit tx, user, link)
@@ -147,6 +149,7 @@ fn add_link(user: MaybeStaff<Text>, edit tx: Tx, id: PatchId, kind: Kind, target
 }
 
 fn retract_link(user: MaybeStaff<Text>, edit tx: Tx, id: PatchId, kind: Kind, target: PatchId) {
+  database.lock_records(edit tx)
   database.prefer_indexes(edit tx)
   links.retract(edit tx, user, Link { patch: id, kind, target })
 }
@@ -165,8 +168,8 @@ fn set_mark(user: MaybeStaff<Text>, edit tx: Tx, id: PatchId) {
 }
 
 fn remove_mark(user: MaybeStaff<Text>, edit tx: Tx, id: PatchId) {
-  if not is_marked(edit tx, id) { fail error.not_found() }
   if tx.execute_and_count("delete from {access.writable_marks(user)} where patch = {id}") == 0 {
+    if not is_marked(edit tx, id) { fail error.not_found() }
     fail error.forbidden("Only whoever set a mark, or staff, can take it off.")
   }
 }
