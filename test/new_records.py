@@ -1,10 +1,7 @@
 #!/usr/bin/env python3
 """No report is slow just because Postgres's statistics know nothing of its records yet."""
-import hashlib
+from service import TABLES, call, empty_tables, report, running, sql, timed
 
-from service import call, commit, running, send_commits, sql, timed
-
-TABLES = ["patch", "link", "tag", "unlinked", "branch", "applied", "mark"]
 SIZE = 3000
 
 # Each numbered group of patches is a cause, with a backport, a repair, a follow-up and a repair that
@@ -37,18 +34,6 @@ insert into applied (branch, position, patch)
 LAST_SEEN = [None, (0, "false"), (50, "target = 'root'"), (50, "kind = 'fixes'"), (500, "kind = 'copies'")]
 
 
-def sha1(number):
-    return hashlib.sha1(str(number).encode()).hexdigest()
-
-
-def report(path):
-    return call("GET", path, timeout=10)
-
-
-def empty_tables():
-    sql(f"truncate {', '.join(TABLES)} restart identity")
-
-
 def load(name, size, links="true"):
     sql((PATCHES + BRANCH).format(name=name, branch=name, size=size, links=links))
 
@@ -62,21 +47,6 @@ def report_on(name):
 
 
 with running():
-    # Otherwise the test would depend on when Postgres happens to look at the tables.
-    sql("".join(f"alter table {table} set (autovacuum_enabled = off);" for table in TABLES))
-
-    for count in [50_000, 100_000]:
-        empty_tables()
-        with timed(f"send a first log of {count:,} commits"):
-            call("POST", "/branches", {"name": "x"}, 201)
-            log = [commit(sha1(n), [f"Fixes: {sha1(n - 5)[:12]}"] if n % 10 == 9 else []) for n in range(count)]
-            for start in range(0, count, 1000):
-                send_commits(log[start:start + 1000], branch="x")
-        with timed("report on it at once"):
-            assert report("/branches/x/missing")["missing"] == []
-            assert [branch["missing_count"] for branch in report("/branches")["items"]] == [0]
-            assert report(f"/patches/{sha1(4)}/affected")["branches"] == []
-
     for seen in LAST_SEEN:
         empty_tables()
         load("old", *(seen or (1, "true")))

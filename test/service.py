@@ -9,6 +9,7 @@ import subprocess
 import time
 
 TOKEN = secrets.token_hex(16)
+TABLES = ["patch", "link", "tag", "unlinked", "branch", "applied", "mark"]
 
 
 def port_of(server):
@@ -44,6 +45,11 @@ def send_commits(commits, **fields):
     return call("POST", "/commits", {"commits": commits, **fields}, timeout=20)
 
 
+def report(path):
+    """It should take about a second. This leaves room for a busy machine."""
+    return call("GET", path, timeout=10)
+
+
 def history(branch):
     page = call("GET", f"/branches/{branch}/applied")
     entries = page["items"]
@@ -57,6 +63,12 @@ def sql(statements):
     psql = ["psql", "-qAt", "-v", "ON_ERROR_STOP=1", os.environ["DATABASE_URL"]]
     done = subprocess.run(psql, input=statements, stdout=subprocess.PIPE, text=True, check=True)
     return done.stdout
+
+
+def empty_tables():
+    """Also keeps Postgres from gathering statistics by itself, which it might do at any moment."""
+    sql(f"truncate {', '.join(TABLES)} restart identity")
+    sql("".join(f"alter table {table} set (autovacuum_enabled = off);" for table in TABLES))
 
 
 def load_entries(select, columns="branch, position, patch"):
