@@ -1,30 +1,25 @@
 // These tests run the real server beside an empty database, on a simulated network and clock.
-import json { Json }
-import keys { FakeKeys }
+import json
 import random
 import sql
 import tasks
 import server/access_test { Customer }
-import server/db { Schema }
 import server/scenarios { Reply, TestClient, anonymous, kill, start }
 import server/test_db
-import ./helpers {
-  Commit, add_member, admin, admin_token, apply, column, link_path, post_branch, post_commits,
-  post_patch, record, refusal, spelled,
-}
 import ./drawn { patch_count }
+import ./helpers {
+  Added, Affected, Commit, EntryPage, add_member, admin, affected_by, all_links, apply, column,
+  commit, counts, entries_last_written, entries_of, history_of, ids_of, is_marked, link_path,
+  log_of, mark, missing_count, missing_from, numbered_ids, patch_of, post_branch, post_commits,
+  post_ids, post_patch, record, refusal, report, spelled, stored_history, tags_at, texts_of,
+  unlinked, unmark, with_branches,
+}
 import ./history_model { Entry }
 import ./model { Model, Write }
 import ./tag_model { Importer }
 import ./trees
 
-with scenarios
-
-// The test database accepts any client, so its password is empty.
-with Keys, KeyChecks =
-  FakeKeys.with_keys([("DATABASE_URL", "".bytes), ("ADMIN_TOKEN", admin_token.bytes)])
-
-fn with_server(scene: fn()) { test_db.run(main, database.Migrations.steps, scene) }
+with main
 
 // ## Accounts
 
@@ -157,13 +152,6 @@ test "links that are sent at once can't close a circle, or leave a patch's chang
 
 // ## Marks
 
-fn mark(client: TestClient, id: Str) -> Int { client.put("/patches/{id}/urgent", "").status() }
-fn unmark(client: TestClient, id: Str) -> Int { client.delete("/patches/{id}/urgent").status() }
-
-fn is_marked(id: Str) -> Bool {
-  json.decode<Bool>(admin().get("/patches/{id}").json_at("urgent"))
-}
-
 test "a mark is taken off only by whoever first set it, or by staff" {
   with_server(() => {
     (ann, bo) = (add_member("ann"), add_member("bo"))
@@ -205,7 +193,7 @@ test "a mark that's taken off twice at once is missing for one of them" {
 }
 
 test "a patch that was stored before there were marks starts unmarked" {
-  test_db.run(main, database.Migrations.steps[..12], inserts: [stored_history], () => {
+  with_old_rows(stored_history, migrations: 12, () => {
     expect not is_marked("a") and unmark(admin(), "a") == 404
     expect mark(admin(), "a") == 204 and is_marked("a") and not is_marked("b")
   })
@@ -234,20 +222,6 @@ test "a branch is kept by whoever added it, until it's handed over" {
 
 // ## What a branch has applied
 
-fn history_of(branch: Str) -> Text {
-  column(admin().get("/branches/{branch}/applied"), "items", "patch")
-}
-
-// Ann keeps the branches "old" and "new", which have applied nothing.
-fn with_branches(records: Str, scene: fn(TestClient)) {
-  with_server(() => {
-    ann = add_member("ann")
-    record(ann, records)
-    for name in ["old", "new"] { expect post_branch(ann, name).status() == 201 }
-    scene(ann)
-  })
-}
-
 test "a history keeps its order, and its keeper can correct it" {
   with_branches("a, b, c, d", ann => {
     expect apply(ann, "new", "d c b a").status() == 201
@@ -264,29 +238,6 @@ test "a history keeps its order, and its keeper can correct it" {
     next = ann.get("/branches/old/applied?limit=3").text_at("next")
     expect column(ann.get("/branches/old/applied?after={next}"), "items", "patch") == "a"
   })
-}
-
-// Reads every page of a history.
-fn entries_of(branch: Str) -> List<Entry> {
-  var entries = List<Entry>(), query: Text = ""
-  loop {
-    page = json.decode<EntryPage>(admin().get("/branches/{branch}/applied{query}").body)
-    entries.extend(page.items)
-    query = "?after={page.next else return entries}"
-  }
-}
-
-data EntryPage is Json { items: List<Entry>, next: Text? }
-data Added is Json { entries: List<Int> }
-
-// A call's work is measured by the rows that it writes, which carry the id of its transaction.
-fn entries_last_written(branch: Str) -> Int {
-  model.number(
-    texts_of("""
-      select count(*) from applied join branch on branch.id = applied.branch
-      where branch.name = {branch} and applied.xmin = branch.xmin
-      """)[0]
-  )
 }
 
 type Habit = same_entry | newest_entry | middle_of_last_batch | anywhere
@@ -345,15 +296,8 @@ test "a report goes by the order of a history, wherever its entries were added" 
   })
 }
 
-const stored_history: Sql = """
-  insert into patch (id, subject, base, is_reversal, recorded_by)
-    values ('a', 'A', 'a', false, 1), ('b', 'B', 'b', false, 1), ('c', 'C', 'c', false, 1);
-  insert into branch (name, keeper, next_position) values ('old', 1, 4);
-  insert into applied (branch, position, patch) values (1, 3, 'c'), (1, 0, 'a'), (1, 1, 'b')
-  """
-
 test "a history that was stored before entries could share a position keeps its order and ids" {
-  test_db.run(main, database.Migrations.steps[..8], inserts: [stored_history], () => {
+  with_old_rows(stored_history, migrations: 8, () => {
     expect entries_of("old").map(entry => entry.id) == [2, 3, 1] and history_of("old") == "a b c"
     expect apply(admin(), "old", "c a", before: 3).status() == 201
     expect apply(admin(), "old", "b").status() == 201
@@ -406,9 +350,6 @@ test "a batch is recorded once if its reply is lost, and outlasts the server" {
 }
 
 // ## Missing repairs
-
-fn report(branch: Str) -> Reply { admin().get("/branches/{branch}/missing") }
-fn missing_from(branch: Str) -> Text { column(report(branch), "missing", "patch") }
 
 test "a branch that adopted a copy of a fix is told of its follow-ups, with reasons" {
   with_branches("a, a1 copies a, a2 copies a1, b fixes a, b1 copies b, c fixes b1", ann => {
@@ -486,10 +427,6 @@ test "the list of branches says how many repairs each lacks" {
   })
 }
 
-fn affected_by(id: Str) -> Text {
-  column(admin().get("/patches/{id}/affected"), "branches", "branch")
-}
-
 test "a patch affects the branches that lack any part of its chain of repairs" {
   with_branches("a, a1 copies a, r undoes a1, b fixes a, c fixes b, x, y fixes x", ann => {
     _ = apply(ann, "old", "a1 x")
@@ -515,12 +452,6 @@ const redone: Str = "a, b fixes a, r undoes b, r fixes b, c fixes a"
 const restored: Str = "x, xr undoes x, xr fixes x, xx undoes xr, xf fixes xx"
 
 fn withdrawn_from(branch: Str) -> Text { column(report(branch), "withdrawn", "patch") }
-
-fn missing_count(branch: Str) -> Int {
-  page = admin().get("/branches")
-  at = column(page, "items", "name").words().list().find(branch) else panic("it's on the page")
-  page.int_at("items.{at}.missing_count")
-}
 
 // What's missing, and what's withdrawn.
 fn lists_of(branch: Str) -> (Text, Text) { (missing_from(branch), withdrawn_from(branch)) }
@@ -822,7 +753,7 @@ const own_fix: Sql = """
   """
 
 test "a change that was stored as its own fix takes no new link until that's retracted" {
-  test_db.run(main, database.Migrations.steps, inserts: [own_fix], () => {
+  with_old_rows(own_fix, migrations: 15, () => {
     record(admin(), "a1, f fixes a")
     expect post_branch(admin(), "old").status() == 201
       and apply(admin(), "old", "a").status() == 201
@@ -834,13 +765,6 @@ test "a change that was stored as its own fix takes no new link until that's ret
 }
 
 // ## Commits
-
-// Commit "a" has the id "a*40".
-fn commit(digit: Str, lines: [Str] = []) -> Commit {
-  Commit { id: digit.repeat(40), message: spelled("About {digit}\n\n{lines.join("\n")}") }
-}
-
-fn patch_of(digit: Str) -> Reply { admin().get("/patches/{digit.repeat(40)}") }
 
 test "each new commit becomes a patch, in order, and a recorded one keeps its subject" {
   with_server(() => {
@@ -870,11 +794,6 @@ test "a call with a bad id, or with too few or too many commits, records nothing
     expect patch_of("6").status() == 404
     expect post_commits(admin(), List.filled(1000, commit("6"))).int_at("recorded") == 1
   })
-}
-
-// Such as "3 recorded, 0 applied".
-fn counts(reply: Reply) -> Text {
-  "{reply.int_at("recorded")} recorded, {reply.int_at("applied")} applied"
 }
 
 test "a branch gets the commits that its history doesn't list, once each and in order" {
@@ -925,17 +844,6 @@ test "a log that's sent again under its key gets the reply that was lost" {
 
 // ## The order of a log
 
-// Takes commits' digits, as in "a b e". b fixes a, and e reverts b.
-fn log_of(digits: Str) -> List<Commit> {
-  digits.words().map(digit => match digit {
-    "b" => commit(digit, ["Fixes: a*40"])
-    "e" => commit(digit, ["This reverts commit b*40."])
-    else => commit(digit)
-  })
-}
-
-fn ids_of(digits: Str) -> Text { digits.words().map(digit => digit.repeat(40)).join(" ") }
-
 test "older commits go above a newer one that was sent before them" {
   with_branches("x", ann => {
     _ = post_commits(ann, log_of("e"), "old")
@@ -971,12 +879,6 @@ test "a log fits around entries that were added by hand, and a repeat goes by it
     expect post_commits(ann, log_of("a b e"), "new").int_at("applied") == 0
     expect entries_of("new") == by_hand and missing_from("new") == ""
   })
-}
-
-fn numbered_ids(count: Size) -> List<Text> { List.filled_by(count, n => n.zero_pad(40)) }
-
-fn post_ids(client: TestClient, ids: [Text], branch: Str? = none) -> Reply {
-  post_commits(client, ids.map(id => Commit { id, message: "S" }), branch)
 }
 
 // Draws a stretch of `log`, which isn't empty.
@@ -1217,24 +1119,6 @@ test "whatever happens between pages, an entry that stays in its place is read o
 }
 
 // ## Tags
-
-// Such as "b*40 fixes a*12 waiting, c*40 fixes b*12 circular", but written out.
-fn tags_at(reply: Reply, list: Str) -> Text {
-  tags = List.filled_by(reply.int_at("{list}.size"), at => {
-    ["patch", "kind", "hash", "why"].map(field => reply.text_at("{list}.{at}.{field}")).join(" ")
-  })
-
-  tags.join(", ")
-}
-
-fn unlinked() -> Text { tags_at(admin().get("/unlinked"), "items") }
-
-// Such as "b fixes a, c fixes b", by each id's first digit.
-fn all_links() -> Text {
-  texts_of("select concat_ws(' ', left(patch, 1), kind, left(target, 1)) from link")
-    .sorted()
-    .join(", ")
-}
 
 fn leak_commits() -> List<Commit> {
   [commit("a"), commit("b", [`Fixes: a*12 ("net: fix a leak")`]), commit("c", ["Fixes: b*12"])]
@@ -1602,10 +1486,6 @@ fn answer_of(reply: Reply) -> Text {
   if reply.status() == 409 { refusal(reply) } else { "{reply.status()}" }
 }
 
-fn texts_of(query: Sql) -> List<Text> {
-  test_db.rows(query).map(row => row[0] else panic("it's never null"))
-}
-
 // The database has just the model's links, and has the change of each patch right.
 fn expect_stored(records: Model) {
   expect texts_of("select concat_ws(' ', patch, kind, target) from link").sorted()
@@ -1681,8 +1561,6 @@ fn expect_branch_reports(records: Model, histories: Histories) {
     expect missing_count(branch) == expected.missing.size
   }
 }
-
-data Affected is Json { branches: List<model.Report> }
 
 fn expect_affected_branches(records: Model, histories: Histories) {
   for patch in records.patches() {
