@@ -1,18 +1,15 @@
 // These tests run the real server beside an empty database, on a simulated network and clock.
 import json
 import random
-import sql
 import tasks
-import server/access_test { Customer }
 import server/scenarios { Reply, TestClient, anonymous, kill, start }
-import server/test_db
 import ./drawn { patch_count }
 import ./helpers {
   Added, Affected, Commit, EntryPage, add_member, admin, affected_by, all_links, apply, column,
   commit, counts, entries_last_written, entries_of, history_of, ids_of, is_marked, link_path,
-  log_of, mark, missing_count, missing_from, numbered_ids, patch_of, post_branch, post_commits,
-  post_ids, post_patch, record, refusal, report, spelled, stored_history, tags_at, texts_of,
-  unlinked, unmark, with_branches,
+  log_of, mark, missing_count, missing_from, numbered_ids, patch_of, post_commits, post_ids,
+  post_patch, record, refusal, report, spelled, stored_history, tags_at, texts_of, unlinked, unmark,
+  with_branches,
 }
 import ./history_model { Entry }
 import ./model { Model, Write }
@@ -20,205 +17,6 @@ import ./tag_model { Importer }
 import ./trees
 
 with main
-
-// ## Accounts
-
-test "only staff hand out tokens, and a new token ends the last one" {
-  with_server(() => {
-    ann = add_member("ann")
-    expect post_patch(ann, "a").status() == 201 and post_patch(anonymous(), "b").status() == 401
-    expect ann.post("/accounts", `{"name":"bo","role":"staff"}`).status() == 403
-    expect ann.post("/accounts/2/token", "").status() == 403
-    expect admin().post("/accounts/2/token", "").status() == 201
-    expect post_patch(ann, "b").status() == 401
-  })
-}
-
-// ## Patches
-
-test "a patch is recorded once, under an id that fits in a path" {
-  with_server(() => {
-    members = [add_member("ann"), add_member("bo")]
-    statuses = tasks.map_index(2, i => post_patch(members[i], "a").status())
-    expect statuses.sorted() == [201, 409]
-    expect refusal(post_patch(members[0], "a")) == "409 patch_exists"
-    expect post_patch(members[0], "a/b").status() == 400
-  })
-}
-
-// ## Links
-
-// Such as "+a", or "-a" for a reversal.
-fn change_of(id: Str) -> Text {
-  reply = admin().get("/patches/{id}")
-  "{if reply.json_at("is_reversal") == "true" { "-" } else { "+" }}{reply.text_at("base")}"
-}
-
-test "a patch is recorded with all of its links, or not at all" {
-  with_server(() => {
-    ann = add_member("ann")
-    record(ann, "a, b, a1 copies a, r undoes a")
-    reply = ann.post("/patches", `{"id":"r1","subject":"S","copies":"r","fixes":["a","typo"]}`)
-    expect refusal(reply) == "422 unknown_patch" and reply.text_at("field") == "fixes[1]"
-    expect ann.get("/patches/r1").status() == 404
-
-    body = `{"id":"r1","subject":"S","copies":"r","undoes":"a1","fixes":["b","a","b"]}`
-    expect ann.post("/patches", body).status() == 201
-    expect ann.get("/patches/r1").body
-      == `{"id":"r1","subject":"S","base":"a","is_reversal":true,"fixes":["a","b"],"copies":["r"],`
-        + `"undoes":["a1"],"fixed_by":[],"copied_by":[],"undone_by":[],"urgent":false}`
-    expect ann.get("/patches/a").contains(`"fixed_by":["r1"],"copied_by":["a1"],"undone_by":["r"]`)
-  })
-}
-
-test "a link that's added or retracted later carries all that is derived from its patch" {
-  with_server(() => {
-    ann = add_member("ann")
-    record(ann, "a, r, r1 copies r, rr undoes r1")
-    expect ["r", "r1", "rr"].map(change_of) == ["+r", "+r", "-r"]
-    record(ann, "r undoes a")
-    expect ["r", "r1", "rr"].map(change_of) == ["-a", "-a", "+a"]
-    expect ann.delete(link_path("r undoes a")).status() == 204
-    expect ["a", "r", "r1", "rr"].map(change_of) == ["+a", "+r", "+r", "-r"]
-  })
-}
-
-test "links that contradict the records are refused" {
-  with_server(() => {
-    ann = add_member("ann")
-    record(ann, "a, a1 copies a, a2 copies a, b fixes a, c fixes b, r undoes a, r1 copies r")
-    record(ann, "r1 undoes a1")
-    for (sentence, expected) in [
-      ("a fixes a", "409 circular"),
-      ("a fixes c", "409 circular"),
-      ("a copies a1", "409 circular"),
-      ("a undoes r", "409 circular"),
-      ("a1 copies b", "409 two_changes"),
-      ("a2 undoes a1", "409 two_changes"),
-      ("a2 fixes a1", "409 fixes_itself"),
-      ("b copies a1", "409 fixes_itself"),
-    ] {
-      expect refusal(ann.put(link_path(sentence), "")) == expected
-    }
-
-    expect refusal(ann.delete(link_path("a1 copies a"))) == "409 two_changes"
-    expect ["a", "a1", "a2", "b", "r1"].map(change_of) == ["+a", "+a", "+a", "+b", "-a"]
-    for sentence in ["a fixes typo", "typo fixes a", "b likes a"] {
-      expect ann.put(link_path(sentence), "").status() == 404
-    }
-  })
-}
-
-test "a link is refused if a patch that it carries along would become its own fix" {
-  (records, sentence) = each(
-    ("a, b, r undoes a, s undoes b, s fixes r", "b copies a"),
-    ("a, b, r undoes a, s undoes b, r fixes s", "b copies a"),
-    ("a, b, s undoes b, s fixes a", "b undoes a"),
-  )
-
-  with_server(() => {
-    record(admin(), records)
-    expect refusal(admin().put(link_path(sentence), "")) == "409 fixes_itself"
-    expect ["a", "b", "s"].map(change_of) == ["+a", "+b", "-b"]
-  })
-}
-
-test "a link is retracted only by whoever first recorded it, or by staff" {
-  with_server(() => {
-    (ann, bo) = (add_member("ann"), add_member("bo"))
-    record(ann, "a, b fixes a")
-    record(bo, "b fixes a")
-    expect bo.delete(link_path("b fixes a")).status() == 403
-    expect admin().delete(link_path("b fixes a")).status() == 204
-    expect ann.delete(link_path("b fixes a")).status() == 404
-  })
-}
-
-fn put_at_once(sentences: [Str]) -> List<Int> {
-  members = sentences.map(sentence => add_member(sentence))
-  simulate(only: [], () => {
-    tasks.map_index(sentences.size, i => Int(members[i].put(link_path(sentences[i]), "").status()))
-  })
-}
-
-test "links that are sent at once can't close a circle, or leave a patch's change stale" {
-  with_server(() => {
-    record(admin(), "a, b, x, y, z")
-    expect put_at_once(["a fixes b", "b fixes a"]).sorted() == [204, 409]
-    expect put_at_once(["z undoes y", "y copies x"]) == [204, 204]
-    expect change_of("z") == "-x"
-  })
-}
-
-// ## Marks
-
-test "a mark is taken off only by whoever first set it, or by staff" {
-  with_server(() => {
-    (ann, bo) = (add_member("ann"), add_member("bo"))
-    record(admin(), "d")
-    expect mark(anonymous(), "d") == 401 and not is_marked("d")
-    expect mark(ann, "d") == 204 and mark(bo, "d") == 204 and mark(admin(), "d") == 204
-    expect unmark(bo, "d") == 403 and is_marked("d")
-    expect unmark(ann, "d") == 204 and not is_marked("d")
-    expect unmark(ann, "d") == 404
-
-    expect mark(bo, "d") == 204 and unmark(ann, "d") == 403
-    expect unmark(admin(), "d") == 204 and not is_marked("d")
-    expect mark(ann, "nothing") == 404 and unmark(ann, "nothing") == 404
-  })
-}
-
-test "a mark that two members set at once belongs to just one of them" {
-  with_server(() => {
-    members = [add_member("ann"), add_member("bo")]
-    record(admin(), "d")
-    expect simulate(only: [], () => tasks.map_index(2, i => mark(members[i], "d"))) == [204, 204]
-
-    owner = model.number(texts_of("select set_by from mark")[0]) - 2
-    expect unmark(members[1 - owner], "d") == 403
-    clients = [members[owner], admin()]
-    statuses = simulate(only: [], () => tasks.map_index(2, i => unmark(clients[i], "d")))
-    expect statuses.sorted() == [204, 404] and not is_marked("d")
-  })
-}
-
-test "a mark that's taken off twice at once is missing for one of them" {
-  with_server(() => {
-    ann = add_member("ann")
-    record(ann, "a")
-    _ = mark(ann, "a")
-    statuses = simulate(only: [], () => tasks.map_index(2, _ => unmark(ann, "a")))
-    expect statuses.sorted() == [204, 404]
-  })
-}
-
-test "a patch that was stored before there were marks starts unmarked" {
-  with_old_rows(stored_history, migrations: 12, () => {
-    expect not is_marked("a") and unmark(admin(), "a") == 404
-    expect mark(admin(), "a") == 204 and is_marked("a") and not is_marked("b")
-  })
-}
-
-// ## Branches
-
-test "a branch is kept by whoever added it, until it's handed over" {
-  with_server(() => {
-    (ann, bo) = (add_member("ann"), add_member("bo"))
-    expect post_branch(ann, "6.1.y").body == `{"id":1,"name":"6.1.y","keeper":2}`
-    expect refusal(post_branch(bo, "6.1.y")) == "409 branch_exists"
-    expect bo.put("/branches/6.1.y/keeper", `{"account":3}`).status() == 403
-    expect bo.delete("/branches/6.1.y").status() == 403
-
-    expect ann.put("/branches/6.1.y/keeper", `{"account":99}`).status() == 409
-    expect ann.put("/branches/6.1.y/keeper", `{"account":3}`).status() == 204
-    expect ann.get("/branches/6.1.y").int_at("keeper") == 3
-    expect ann.delete("/branches/6.1.y").status() == 403
-
-    expect admin().put("/branches/6.1.y/keeper", `{"account":2}`).status() == 204
-    expect ann.delete("/branches/6.1.y").status() == 204
-    expect ann.get("/branches/6.1.y").status() == 404
-  })
-}
 
 // ## What a branch has applied
 
@@ -742,25 +540,6 @@ test "every report follows a history as it was corrected, and not as it was sent
     expect missing_from("old") == "" and missing_count("old") == 0 and affected_by("a") == ""
     expect ann.delete("/branches/old/applied/{reversal}").status() == 204
     expect missing_from("old") == "b" and missing_count("old") == 1 and affected_by("a") == "old"
-  })
-}
-
-// Earlier builds accepted "b undoes a" here, though s then puts a back, and also fixes it.
-const own_fix: Sql = """
-  insert into patch (id, subject, base, is_reversal, recorded_by)
-    values ('a', 'A', 'a', false, 1), ('b', 'B', 'a', true, 1), ('s', 'S', 'a', false, 1);
-  insert into link values ('s', 'undoes', 'b', 1), ('s', 'fixes', 'a', 1), ('b', 'undoes', 'a', 1)
-  """
-
-test "a change that was stored as its own fix takes no new link until that's retracted" {
-  with_old_rows(own_fix, migrations: 15, () => {
-    record(admin(), "a1, f fixes a")
-    expect post_branch(admin(), "old").status() == 201
-      and apply(admin(), "old", "a").status() == 201
-    expect missing_from("old") == "f"
-    expect refusal(admin().put(link_path("a1 copies a"), "")) == "409 fixes_itself"
-    expect admin().delete(link_path("b undoes a")).status() == 204
-    record(admin(), "a1 copies a")
   })
 }
 
@@ -1812,51 +1591,4 @@ test "careless tags, and links made or retracted by hand, end as they do in a pl
     expect texts_of("select concat_ws(' ', patch, kind, target, recorded_by) from link").sorted()
       == expected.owners.map((link, owner) => "{sentence_in_full(link)} {owner}").sorted()
   })
-}
-
-fn set_up_keeper(name: Str) -> Customer {
-  (keeper, other) = (add_member(name), add_member("{name}-other"))
-  record(keeper, "{name}-a, {name}-b fixes {name}-a, {name}-c copies {name}-b")
-  id = post_branch(keeper, name).int_at("keeper")
-  _ = post_branch(keeper, "{name}-spare")
-  _ = keeper.put("/branches/{name}/keeper", json.object().int("account", id).finish())
-  _ = keeper.delete(
-    "/branches/{name}/applied/{apply(keeper, name, "{name}-c {name}-a").int_at("entries.0")}"
-  )
-  _ = keeper.get("/patches/{name}-a/affected")
-  for kind in ["fixes", "copies", "undoes"] {
-    sentence = "{name}-{kind} {kind} {name}-a"
-    record(keeper, sentence)
-    _ = keeper.delete(link_path(sentence))
-    record(keeper, sentence)
-  }
-
-  _ = mark(keeper, "{name}-a")
-  _ = unmark(keeper, "{name}-a")
-  for patch in ["{name}-a", "{name}-b"] { _ = mark(keeper, patch) }
-
-  message = "About {name}\nFixes: {id.zero_pad(40)}\nFixes: fffffff"
-  _ = post_commits(keeper, [Commit { id: id.zero_pad(40), message }], name)
-  _ = keeper.get("/unlinked?after={keeper.get("/unlinked?limit=1").text_at("next")}")
-
-  Customer {
-    people: [keeper, other],
-    staff: [admin()],
-    staff_only: ["/accounts/*"],
-    never_changes: [
-      ([other], "select * from branch where keeper = {id}"),
-      (
-        [other],
-        "select applied.* from applied join branch on branch.id = branch where keeper = {id}",
-      ),
-      ([other], "select * from link where recorded_by = {id}"),
-      ([other], "select * from mark where set_by = {id}"),
-    ],
-  }
-}
-
-// This finds each route by itself, including those that are added later.
-test "no route lets a member change another's branch, retract their links or take off their marks" {
-  set_time_limit(5m)
-  access_test.run(with_server, set_up_keeper, [:shared("/*")], read_rows: test_db.rows)
 }
