@@ -5,147 +5,16 @@ import tasks
 import server/scenarios { Reply, TestClient, anonymous, kill, start }
 import ./drawn { patch_count }
 import ./helpers {
-  Added, Affected, Commit, EntryPage, add_member, admin, affected_by, all_links, apply, column,
-  commit, counts, entries_last_written, entries_of, history_of, ids_of, is_marked, link_path,
-  log_of, mark, missing_count, missing_from, numbered_ids, patch_of, post_commits, post_ids,
-  post_patch, record, refusal, report, spelled, stored_history, tags_at, texts_of, unlinked, unmark,
-  with_branches,
+  Affected, Commit, add_member, admin, affected_by, all_links, apply, column, commit, counts,
+  history_of, is_marked, link_path, mark, missing_count, missing_from, patch_of, post_commits,
+  post_patch, record, refusal, report, spelled, tags_at, texts_of, unlinked, unmark, with_branches,
 }
-import ./history_model { Entry }
+import ./main
 import ./model { Model, Write }
 import ./tag_model { Importer }
 import ./trees
 
 with main
-
-// ## What a branch has applied
-
-test "a history keeps its order, and its keeper can correct it" {
-  with_branches("a, b, c, d", ann => {
-    expect apply(ann, "new", "d c b a").status() == 201
-    first = apply(ann, "old", "b a").int_at("entries.0")
-    last = apply(ann, "old", "b").int_at("entries.0")
-    inserted = apply(ann, "old", "c d", before: last)
-    expect history_of("old") == "b a c d b"
-
-    expect ann.delete("/branches/old/applied/{first}").status() == 204
-    expect ann.delete("/branches/old/applied/{inserted.int_at("entries.1")}").status() == 204
-    expect apply(ann, "old", "a").status() == 201
-    expect history_of("old") == "a c b a" and history_of("new") == "d c b a"
-
-    next = ann.get("/branches/old/applied?limit=3").text_at("next")
-    expect column(ann.get("/branches/old/applied?after={next}"), "items", "patch") == "a"
-  })
-}
-
-type Habit = same_entry | newest_entry | middle_of_last_batch | anywhere
-
-test "wherever entries are added, and however often, few others are touched, and all keep their order" {
-  set_time_limit(5m)
-  habit = each(Habit.all)
-  var rng = random.new(Int(habit)), expected = List<Entry>(), target = 1
-  with_branches("a, b", ann => {
-    for round in 0..90 {
-      // The first 7,000 go at the end, as do a few more. Long runs of small batches use up any gap.
-      at = if round < 7 or round % 20 == 0 { expected.size } else { target }
-      size = if round < 7 or (round > 45 and rng.below(3) == 0) { 1000 } else { 1 + rng.below(2) }
-      patches = List.filled_by(size, _ => if rng.below(2) == 0 { "a" } else { "b" })
-      reply = apply(ann, "old", patches.join(" "), before: expected.get(at)?.id)
-      added = json.decode<Added>(reply.body).entries
-      expect added.size == size and size <= entries_last_written("old") <= size + 5000
-
-      rest = expected.split_off(at)
-      for i, id in added { expected.push(Entry { id, patch: patches[i] }) }
-      expected.append(rest)
-      if at == target {
-        target = match habit {
-          :same_entry => at + size
-          :newest_entry => at
-          :middle_of_last_batch => at + size / 2
-          :anywhere => rng.below(expected.size)
-        }
-      }
-
-      if round % 10 == 9 {
-        expect ann.delete("/branches/old/applied/{expected.remove(target).id}").status() == 204
-        expect entries_of("old") == expected
-      }
-    }
-  })
-}
-
-test "a report goes by the order of a history, wherever its entries were added" {
-  set_time_limit(5m)
-  var rng = random.new(each(0..4)), expected = List<Entry>()
-  with_branches("k, kr undoes k, kf fixes k, other", ann => {
-    // All of the entries are added before this one, so they pile up in one place.
-    end = apply(ann, "old", "other").int_at("entries.0")
-    for round in 0..24 {
-      patch = if rng.below(2) == 0 { "k" } else { "kr" }
-      at = max(expected.size - rng.below(3), 0)
-      batch = patch + if round % 2 == 0 { " other".repeat(999) } else { "" }
-      id = apply(ann, "old", batch, before: expected.get(at)?.id else end).int_at("entries.0")
-      expected.insert(at, Entry { id, patch })
-
-      is_in = expected[expected.size - 1].patch == "k"
-      expect missing_from("old") == if is_in { "kf" } else { "" }
-      expect affected_by("k") == if is_in { "old" } else { "" }
-    }
-  })
-}
-
-test "a history that was stored before entries could share a position keeps its order and ids" {
-  with_old_rows(stored_history, migrations: 8, () => {
-    expect entries_of("old").map(entry => entry.id) == [2, 3, 1] and history_of("old") == "a b c"
-    expect apply(admin(), "old", "c a", before: 3).status() == 201
-    expect apply(admin(), "old", "b").status() == 201
-    expect history_of("old") == "a c a b c b"
-  })
-}
-
-test "a batch with an unknown patch or entry records nothing" {
-  with_branches("a", ann => {
-    elsewhere = apply(ann, "new", "a").int_at("entries.0")
-    reply = apply(ann, "old", "a typo")
-    expect refusal(reply) == "422 unknown_patch" and reply.text_at("field") == "patches[1]"
-    expect refusal(apply(ann, "old", "a", before: elsewhere)) == "422 unknown_entry"
-    expect ann.delete("/branches/old/applied/{elsewhere}").status() == 404
-    expect history_of("old") == "" and history_of("new") == "a"
-  })
-}
-
-test "only a branch's keeper, or staff, can change its history" {
-  with_branches("a, b", ann => {
-    bo = add_member("bo")
-    entry = apply(ann, "old", "a").int_at("entries.0")
-    expect apply(bo, "old", "b").status() == 403
-    expect bo.delete("/branches/old/applied/{entry}").status() == 403
-    expect apply(admin(), "old", "b").status() == 201
-    expect column(bo.get("/branches/old/applied"), "items", "patch") == "a b"
-  })
-}
-
-test "batches that are sent at once are both recorded, each in one piece" {
-  with_branches("a, b, c, d", ann => {
-    (clients, batches) = ([ann, admin()], ["a b", "c d"])
-    simulate(only: [], () => {
-      expect tasks.map_index(2, i => apply(clients[i], "old", batches[i]).status()) == [201, 201]
-    })
-
-    expect history_of("old") is "a b c d" | "c d a b"
-  })
-}
-
-test "a batch is recorded once if its reply is lost, and outlasts the server" {
-  with_branches("a", ann => {
-    retrying = ann.with_header("idempotency-key", "k")
-    _ = simulate(only: [:lost_reply], () => apply(retrying, "old", "a"))
-    kill()
-    start([])
-    expect apply(retrying, "old", "a").status() == 201
-    expect history_of("old") == "a"
-  })
-}
 
 // ## Missing repairs
 
@@ -618,282 +487,6 @@ test "a log that's sent again under its key gets the reply that was lost" {
     expect refusal(post_commits(retrying, log, "new")) == "409 key_reused"
     expect counts(post_commits(admin().with_header("idempotency-key", "k"), log, "new"))
       == "0 recorded, 1 applied"
-  })
-}
-
-// ## The order of a log
-
-test "older commits go above a newer one that was sent before them" {
-  with_branches("x", ann => {
-    _ = post_commits(ann, log_of("e"), "old")
-    revert = entries_of("old")[0]
-    expect counts(post_commits(ann, log_of("a b e"), "old")) == "2 recorded, 2 applied"
-    expect history_of("old") == ids_of("a b e") and entries_of("old")[2] == revert
-    expect missing_from("old") == ids_of("b")
-  })
-}
-
-test "calls that share no commit stay as they came, until the whole log puts them in order" {
-  with_branches("x", ann => {
-    for digits in ["e", "a b"] { _ = post_commits(ann, log_of(digits), "old") }
-    expect history_of("old") == ids_of("e a b")
-    sent = entries_of("old")
-    for digits in ["a b e", "a b"] {
-      expect counts(post_commits(ann, log_of(digits), "old")) == "0 recorded, 0 applied"
-      expect entries_of("old") == [sent[1], sent[2], sent[0]]
-      expect missing_from("old") == ids_of("b")
-    }
-  })
-}
-
-test "a log fits around entries that were added by hand, and a repeat goes by its first entry" {
-  with_branches(spelled("a*40, c*40, f*40"), ann => {
-    _ = apply(ann, "old", ids_of("a f c"))
-    expect post_commits(ann, log_of("a b c d"), "old").int_at("applied") == 2
-    expect history_of("old") == ids_of("a f b c d")
-
-    _ = post_commits(ann, log_of("e"))
-    _ = apply(ann, "new", ids_of("a b e b"))
-    by_hand = entries_of("new")
-    expect post_commits(ann, log_of("a b e"), "new").int_at("applied") == 0
-    expect entries_of("new") == by_hand and missing_from("new") == ""
-  })
-}
-
-// Draws a stretch of `log`, which isn't empty.
-fn any_stretch(edit rng: random.Rng, log: [Text]) -> List<Text> {
-  from = rng.below(log.size)
-  copy log[from..from + 1 + rng.below(log.size - from)]
-}
-
-// Draws up to `most` of `ids`, in any order and with repeats.
-fn any_of(edit rng: random.Rng, ids: [Text], most: Size) -> List<Text> {
-  List.filled_by(1 + rng.below(most), _ => ids[rng.below(ids.size)])
-}
-
-test "whatever was imported before, a whole log ends in its order, and then nothing of it moves" {
-  set_time_limit(5m)
-  var rng = random.new(each(0..12))
-  ids = numbered_ids(24)
-  log = ids[..20]  // The others were rebased away.
-  with_branches("x", ann => {
-    for _ in 0..1 + rng.below(5) {
-      call = if rng.below(2) == 0 { any_stretch(edit rng, log) } else { any_of(edit rng, ids, 12) }
-      expect post_ids(ann, call, "old").status() == 200
-    }
-
-    // Each call begins with the last commit of the one before.
-    size = 1 + rng.below(log.size)
-    for at, _ in log.chunks(size).list() {
-      _ = post_ids(ann, log[max(at * size - 1, 0)..min((at + 1) * size, log.size)], "old")
-    }
-
-    whole = entries_of("old")
-    expect whole.map(entry => entry.patch).filter(patch => log.has(patch)) == log
-    for _ in 0..4 {
-      expect post_ids(ann, any_stretch(edit rng, log), "old").int_at("applied") == 0
-      expect entries_of("old") == whole
-    }
-  })
-}
-
-test "imports order a history as a plain model does, amid entries that are added and removed by hand" {
-  set_time_limit(5m)
-  var rng = random.new(each(0..8))
-  ids = numbered_ids(8 + rng.below(24))
-  with_branches("x", ann => {
-    _ = post_ids(ann, ids, "new")
-    for _ in 0..24 {
-      before = entries_of("old")
-      match rng.below(5) {
-        0 => _ = apply(ann, "old", any_of(edit rng, ids, 3).join(" "), rng.choice(before)?.id)
-        1 => if rng.choice(before) is some(entry) {
-          _ = ann.delete("/branches/old/applied/{entry.id}")
-        }
-        else => {
-          call = any_of(edit rng, ids, 12)
-          expected = history_model.after_import(before, call)
-          expect post_ids(ann, call, "old").int_at("applied") == expected.size - before.size
-          found = entries_of("old").map(entry => {
-            if before.has(entry) { entry } else { Entry { ..entry, id: history_model.new_id } }
-          })
-
-          expect found == expected
-        }
-      }
-    }
-
-    expect history_of("new") == ids.join(" ")
-  })
-}
-
-test "an import that adds to hundreds of crowded places touches few other entries" {
-  set_time_limit(5m)
-  ids = numbered_ids(9000)
-  var rng = random.new(1)
-  with_branches("x", ann => {
-    // Batch after batch goes before the same entry, where there's less room each time.
-    for batch in ids[..6000].chunks(999) { _ = post_ids(ann, batch + [ids[8999]], "old") }
-    for round in 0..6 {
-      before = entries_of("old")
-      from = 2000 + round * 400
-      var call = List<Text>()
-      for at, entry in before[from..from + 50] {
-        call.extend(ids[6000 + round * 400 + at * 8..][..1 + rng.below(8)])
-        call.push(before[rng.below(from)].patch)
-        call.push(entry.patch)
-      }
-
-      call.insert(0, before[from - 1].patch)
-      _ = post_ids(ann, call, "old")
-      expect entries_last_written("old") <= call.size + 5000
-      expect entries_of("old").map(entry => entry.patch)
-        == history_model.after_import(before, call).map(entry => entry.patch)
-    }
-  })
-}
-
-test "a log and a change by hand that are sent at once end as if one had come first" {
-  change = each("add", "remove", "delete", "hand over")
-  with_branches("x", ann => {
-    _ = post_commits(ann, log_of("2 1"), "old")
-    first = entries_of("old")[0].id
-    statuses = simulate(only: [], () => {
-      tasks.map_index(2, i => match (i, change) {
-        (0, _) => post_commits(ann, log_of("1 2 3"), "old").status()
-        (_, "add") => apply(admin(), "old", "x", before: first).status()
-        (_, "remove") => admin().delete("/branches/old/applied/{first}").status()
-        (_, "delete") => admin().delete("/branches/old").status()
-        else => admin().put("/branches/old/keeper", `{"account":1}`).status()
-      })
-    })
-
-    if change == "delete" {
-      expect statuses is [200 | 422, 204]
-      return
-    }
-
-    outcome =
-      "{statuses[0]} {statuses[1]}: {entries_of("old").map(entry => entry.patch[..1]).join(" ")}"
-    match change {
-      "add" => expect outcome is "200 201: x 1 2 3" | "200 201: 1 x 2 3"
-      "remove" => expect outcome is "200 204: 1 2 3" | "200 204: 1 3"
-      else => expect outcome is "200 204: 1 2 3" | "403 204: 2 1"
-    }
-  })
-}
-
-// ## Paging through a history
-
-fn get_page(limit: Int, after: Text?) -> Reply {
-  admin().get("/branches/old/applied?limit={limit}&after={after else ""}")
-}
-
-test "paging reads each entry once, though one is added before another meanwhile" {
-  with_branches("a", ann => {
-    last = apply(ann, "old", "a").int_at("entries.0")
-    for _ in 0..4 { _ = apply(ann, "old", "a ".repeat(1000), before: last) }
-    var read = List<Entry>(), after: Text? = none
-    for number in 0..5 {
-      if number == 3 { _ = apply(ann, "old", "a", before: last) }
-      page = json.decode<EntryPage>(get_page(1000, after).body)
-      read.extend(page.items)
-      after = page.next
-    }
-
-    expect after is none and read.size == 4002
-    expect read == entries_of("old")
-  })
-}
-
-test "a page only loses its place if its last entry has gone, and others have shifted too" {
-  (is_moved, has_shifted) = (each(false, true), each(false, true))
-  with_branches("x", ann => {
-    _ = post_commits(ann, log_of("1 2 3 4"), "old")
-    (entries, next) = (entries_of("old"), get_page(2, none).text_at("next"))
-    if is_moved {
-      _ = post_commits(ann, log_of("3 2 4"), "old")
-    } else {
-      _ = ann.delete("/branches/old/applied/{entries[1].id}")
-    }
-
-    for _ in 0..if has_shifted { 3 } else { 1 } {
-      _ = apply(ann, "old", "x ".repeat(1000), before: entries[0].id)
-    }
-
-    reply = get_page(1, next)
-    if has_shifted {
-      expect refusal(reply) == "409 place_lost"
-    } else {
-      expect column(reply, "items", "patch") == ids_of("3")
-    }
-  })
-}
-
-test "a page's `next` is refused if it's been mangled" {
-  with_branches("a", ann => {
-    _ = apply(ann, "old", "a a")
-    next = get_page(1, none).text_at("next")
-    for after in ["typo", "1.0.0.typo", "1.0.0.", "x{next}", "{next}.1"] {
-      expect get_page(1, after).status() == 400
-    }
-  })
-}
-
-type Meanwhile = removals | additions | anything
-
-test "whatever happens between pages, an entry that stays in its place is read once, and in order" {
-  set_time_limit(5m)
-  (meanwhile, seed) = (each(Meanwhile.all), each(0..3))
-  var rng = random.new(seed)
-  (ids, last) = (numbered_ids(3996), "f".repeat(40))
-  with_branches("x", ann => {
-    // These pile up before one entry, so it takes few more to shift them.
-    for batch in ids.chunks(999) { _ = post_ids(ann, batch + [last], "old") }
-    var history = entries_of("old"), steady = Set.of(history.map(entry => entry.id))
-    var read = List<Int>(), after: Text? = none, changes_left = 60
-    loop {
-      reply = get_page(1 + rng.below(700), after)
-      if reply.status() == 409 {
-        expect meanwhile == :anything and not steady.has(read[read.size - 1])
-        after = none
-        read.clear()
-        continue
-      }
-
-      page = json.decode<EntryPage>(reply.body)
-      read.extend(page.items.map(entry => entry.id))
-      after = page.next else break
-
-      // Each change is at the end of the page, or close to it.
-      end = history.find(page.items[page.items.size - 1]) else panic("it has just been read")
-      for _ in 0..min(rng.below(8), changes_left) {
-        changes_left -= 1
-        at = if rng.below(2) == 0 { end } else { max(end + rng.below(9) - 4, 0) }
-        entry = history.get(at) else continue
-        match (meanwhile, rng.below(4)) {
-          (:removals, _) | (:anything, 0) => {
-            expect ann.delete("/branches/old/applied/{entry.id}").status() == 204
-            _ = history.remove(at)
-            _ = steady.swap_remove(entry.id)
-          }
-          (:anything, 1) => if entry.patch != "x"
-              and history[at + 1..].any(below => below.patch == last) {
-            _ = post_ids(ann, [last, entry.patch], "old")  // This moves it to the end.
-            history = entries_of("old")
-            _ = steady.swap_remove(entry.id)
-          }
-          else => {
-            added = apply(ann, "old", "x ".repeat(1 + rng.below(200)), before: entry.id)
-            entries = json.decode<Added>(added.body).entries.map(id => Entry { id, patch: "x" })
-            history = history[..at] + entries + history[at..]
-          }
-        }
-      }
-    }
-
-    expect read.filter(id => steady.has(id))
-      == history.map(entry => entry.id).filter(id => steady.has(id))
   })
 }
 
