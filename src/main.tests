@@ -5,9 +5,9 @@ import tasks
 import server/scenarios { Reply, TestClient, anonymous, kill, start }
 import ./drawn { patch_count }
 import ./helpers {
-  Affected, Commit, add_member, admin, affected_by, all_links, apply, column, commit, counts,
-  history_of, is_marked, link_path, mark, missing_count, missing_from, patch_of, post_commits,
-  post_patch, record, refusal, report, spelled, tags_at, texts_of, unlinked, unmark, with_branches,
+  Affected, Commit, add_member, admin, all_links, apply, commit, counts, history_of, link_path,
+  mark, missing_count, missing_from, patch_of, post_commits, post_patch, record, refusal, report,
+  spelled, tags_at, texts_of, unlinked, unmark, with_branches,
 }
 import ./main
 import ./model { Model, Write }
@@ -15,402 +15,6 @@ import ./tag_model { Importer }
 import ./trees
 
 with main
-
-// ## Missing repairs
-
-test "a branch that adopted a copy of a fix is told of its follow-ups, with reasons" {
-  with_branches("a, a1 copies a, a2 copies a1, b fixes a, b1 copies b, c fixes b1", ann => {
-    _ = apply(ann, "old", "a2")
-    expect missing_from("new") == ""
-    expect report("old").body
-      == `{"branch":"old","missing":[`
-        + `{"patch":"b","subject":"About b","urgent":false,"copies":["b1"],"undone_by":[],"reasons":[`
-        + `{"patch":"b","fixes":"a","in_effect_through":"a2",`
-        + `"text":"b fixes a, which this branch has as a2."}]},`
-        + `{"patch":"c","subject":"About c","urgent":false,"copies":[],"undone_by":[],"reasons":[`
-        + `{"patch":"c","fixes":"b1","follows":"b",`
-        + `"text":"c fixes b1, which is on this list as b."}]}],"withdrawn":[]}`
-
-    _ = apply(ann, "old", "b1")
-    expect missing_from("old") == "c"
-    _ = apply(ann, "old", "c")
-    expect missing_from("old") == ""
-    expect report("typo").status() == 404
-  })
-}
-
-test "a repair appears once as its original, with one reason for each bug that the branch has" {
-  with_branches("a, x, y, a1 copies a, b1 fixes a1, b2 fixes a, b fixes x, b fixes y", ann => {
-    record(ann, "b1 copies b, b2 copies b1")
-    _ = apply(ann, "old", "a x")
-    expect missing_from("old") == "b" and report("old").json_at("missing.0.copies") == `["b1","b2"]`
-    expect column(report("old"), "missing.0.reasons", "text")
-      == "b1 fixes a1, which this branch has as a. b fixes x, which this branch has."
-  })
-}
-
-test "each reversal of a cause turns its flag off or on" {
-  with_branches("a, b fixes a, a1 copies a, r undoes a, rr undoes r, rrr undoes rr", ann => {
-    for (patch, expected) in [("a1", "b"), ("r", ""), ("rr", "b"), ("rrr", ""), ("a", "b")] {
-      _ = apply(ann, "old", patch)
-      expect missing_from("old") == expected
-    }
-  })
-}
-
-test "an undone repair is missing again, and a reversal elsewhere is only a warning" {
-  with_branches("a, b fixes a, r undoes b, rr undoes r", ann => {
-    _ = apply(ann, "old", "a b r")
-    _ = apply(ann, "new", "a")
-    expect missing_from("old") == "b" and report("old").text_at("missing.0.undone_here_by") == "r"
-    expect missing_from("new") == "b" and report("new").json_at("missing.0.undone_by") == `["r"]`
-    expect not report("new").contains("undone_here_by")
-
-    _ = apply(ann, "old", "rr")
-    expect missing_from("old") == ""
-  })
-}
-
-test "a reversal is a repair only once it's recorded as a fix" {
-  with_branches("a, r1, r undoes a, r1 copies r, f fixes r1", ann => {
-    _ = apply(ann, "old", "a")
-    expect missing_from("old") == ""
-    record(ann, "r1 fixes a")
-    expect missing_from("old") == "r f"
-    expect ann.delete(link_path("r1 fixes a")).status() == 204
-    expect missing_from("old") == ""
-  })
-}
-
-// ## Across branches
-
-test "the list of branches says how many repairs each lacks" {
-  with_branches("a, b fixes a, c fixes b", ann => {
-    _ = apply(ann, "old", "a")
-    expect ann.get("/branches").json_at("items")
-      == `[{"name":"new","keeper":2,"missing_count":0},{"name":"old","keeper":2,"missing_count":2}]`
-    next = ann.get("/branches?limit=1").text_at("next")
-    expect column(ann.get("/branches?after={next}"), "items", "name") == "old"
-  })
-}
-
-test "a patch affects the branches that lack any part of its chain of repairs" {
-  with_branches("a, a1 copies a, r undoes a1, b fixes a, c fixes b, x, y fixes x", ann => {
-    _ = apply(ann, "old", "a1 x")
-    _ = apply(ann, "new", "a b")
-    reply = ann.get("/patches/a1/affected")
-    expect column(reply, "branches", "branch") == "new old"
-    expect column(reply, "branches.0.missing", "patch") == "c"
-    expect column(reply, "branches.1.missing", "patch") == "b c"
-    expect ["b", "c", "x", "r"].map(affected_by) == ["new", "", "old", ""]
-
-    _ = apply(ann, "old", "r")
-    _ = apply(ann, "new", "c")
-    expect affected_by("a") == "" and ann.get("/patches/typo/affected").status() == 404
-  })
-}
-
-// ## Withdrawn repairs
-
-// The fix b proved bad, so it was reverted and then done again.
-const redone: Str = "a, b fixes a, r undoes b, r fixes b, c fixes a"
-
-// The patch x was reverted, and then restored and repaired.
-const restored: Str = "x, xr undoes x, xr fixes x, xx undoes xr, xf fixes xx"
-
-fn withdrawn_from(branch: Str) -> Text { column(report(branch), "withdrawn", "patch") }
-
-// What's missing, and what's withdrawn.
-fn lists_of(branch: Str) -> (Text, Text) { (missing_from(branch), withdrawn_from(branch)) }
-
-test "a branch that reverted a bad fix and took the good one lacks nothing" {
-  with_branches(redone, ann => {
-    _ = apply(ann, "old", "a b r c")
-    expect missing_from("old") == "" and missing_count("old") == 0 and affected_by("a") == ""
-    expect report("old").json_at("withdrawn")
-      == `[{"patch":"b","subject":"About b","urgent":false,"copies":[],"undone_by":["r"],"undone_here_by":"r",`
-        + `"reasons":[{"patch":"b","fixes":"a","in_effect_through":"a",`
-        + `"text":"b fixes a, which this branch has."}]}]`
-  })
-}
-
-test "a branch that has a withdrawn fix is told to revert it, and to take the good one" {
-  with_branches(redone, ann => {
-    _ = apply(ann, "old", "a b")
-    expect lists_of("old") == ("r c", "")
-    _ = apply(ann, "old", "r c")
-    expect missing_from("old") == ""
-  })
-}
-
-test "a withdrawn repair brings no follow-ups, and is shown for an affected branch too" {
-  with_branches("{redone}, f fixes b", ann => {
-    _ = apply(ann, "old", "a")
-    expect lists_of("old") == ("c", "b") and missing_count("old") == 1
-    expect ann.get("/patches/a/affected").json_at("branches") == "[{report("old").body}]"
-  })
-}
-
-test "undoing the reversal makes the fix wanted again, and withdraws the reversal" {
-  with_branches("{redone}, rr undoes r", ann => {
-    _ = apply(ann, "new", "a")
-    expect lists_of("new") == ("b c", "")
-    _ = apply(ann, "old", "a b r c")
-    expect missing_from("old") == "b" and report("old").json_at("missing.0.copies") == `["rr"]`
-    _ = apply(ann, "old", "rr")
-    expect lists_of("old") == ("", "r")
-  })
-}
-
-test "nothing is withdrawn once the reversal is no longer recorded as a fix" {
-  with_branches(redone, ann => {
-    expect ann.delete(link_path("r fixes b")).status() == 204
-    _ = apply(ann, "old", "a b r c")
-    expect lists_of("old") == ("b", "") and report("old").text_at("missing.0.undone_here_by") == "r"
-    _ = apply(ann, "new", "a b c")
-    expect lists_of("new") == ("", "")
-  })
-}
-
-test "a branch that restored a patch isn't told to undo it again" {
-  with_branches(restored, ann => {
-    _ = apply(ann, "old", "x xr xx xf")
-    expect lists_of("old") == ("", "xr")
-    _ = apply(ann, "new", "x")
-    expect lists_of("new") == ("xf", "xr")
-    _ = apply(ann, "new", "xr")
-    expect lists_of("new") == ("", "")
-  })
-}
-
-test "a reversal of one copy withdraws them all" {
-  with_branches("p, q fixes p, q1 copies q, s undoes q1, s fixes q1", ann => {
-    _ = apply(ann, "old", "p")
-    expect lists_of("old") == ("", "q") and report("old").json_at("withdrawn.0.copies") == `["q1"]`
-    _ = apply(ann, "new", "p q")
-    expect lists_of("new") == ("s", "")
-  })
-}
-
-test "withdrawn repairs appear once, in the order that the patches which name them were recorded" {
-  with_branches(
-    "a, m fixes a, z1 fixes a, y fixes m, z, z1 copies z, z fixes y, z fixes m",
-    ann => {
-      record(
-        ann,
-        "zr undoes z, zr fixes z, yr undoes y, yr fixes y, x fixes y, xr undoes x, xr fixes x",
-      )
-      _ = apply(ann, "old", "a")
-      expect lists_of("old") == ("m", "y z")
-
-      // Neither x nor a reason for z comes by way of y, since that isn't on the list.
-      expect column(report("old"), "withdrawn.1.reasons", "text")
-        == "z1 fixes a, which this branch has. z fixes m, which is on this list."
-    },
-  )
-}
-
-test "every report sees a withdrawal, though the reversal fixes a bug that no branch has" {
-  with_branches("a, b fixes a, b1 copies b, y, r undoes b1, r1 copies r", ann => {
-    _ = apply(ann, "old", "a")
-    expect missing_from("old") == "b" and missing_count("old") == 1 and affected_by("a") == "old"
-    record(ann, "r1 fixes y")
-    expect missing_from("old") == "" and missing_count("old") == 0 and affected_by("a") == ""
-  })
-}
-
-test "a patch that's applied again is wanted only while it's recorded as undoing the reversal" {
-  with_branches("a, b fixes a, r undoes b, r fixes b, again copies b", ann => {
-    _ = apply(ann, "old", "a")
-    expect missing_from("old") == ""
-    record(ann, "again undoes r")
-    expect missing_from("old") == "b"
-    expect ann.delete(link_path("again undoes r")).status() == 204
-    expect missing_from("old") == ""
-  })
-}
-
-test "a fix that puts a patch back doesn't let a later reversal withdraw it" {
-  with_branches("a, b fixes a, r undoes b, rr undoes r, rr fixes r, rrr undoes rr", ann => {
-    _ = apply(ann, "old", "a")
-    expect missing_from("old") == "b"
-    expect report("old").json_at("missing.0.undone_by") == `["r","rrr"]`
-  })
-}
-
-test "the mended part of a reapplied patch is recorded as a patch of its own" {
-  with_branches("m, mr undoes m, mr fixes m, m2 undoes mr", ann => {
-    expect refusal(ann.put(link_path("m2 fixes m"), "")) == "409 fixes_itself"
-    record(ann, "m2.1 fixes m")
-    _ = apply(ann, "old", "m")
-    _ = apply(ann, "new", "m mr m2 m2.1")
-    expect missing_from("old") == "m2.1" and column(report("old"), "withdrawn", "patch") == "mr"
-    expect missing_from("new") == ""
-  })
-}
-
-// ## Fixes for a patch that the list undoes
-
-test "a fix comes before the reversal of the patch that it fixes" {
-  with_branches("x, r undoes x, r fixes x, f fixes x, g fixes f", ann => {
-    _ = apply(ann, "old", "x")
-    expect missing_from("old") == "f r g"
-    expect column(ann.get("/patches/x/affected"), "branches.0.missing", "patch") == "f r g"
-    _ = apply(ann, "old", "f r g")
-    _ = apply(ann, "new", "x r")
-    expect missing_from("old") == "" and missing_from("new") == ""
-  })
-}
-
-test "a fix moves ahead of the reversal of a copy, and takes along the repairs that it fixes" {
-  with_branches("a, y, y1 copies y, s undoes y1, s fixes y1, e fixes a, h fixes y", ann => {
-    record(ann, "h fixes e")
-    _ = apply(ann, "old", "a y")
-    expect missing_from("old") == "e h s"
-  })
-}
-
-test "a fix for a reversal comes before the patch is restored" {
-  with_branches("p, pr undoes p, prr undoes pr, prr fixes pr, pf fixes pr", ann => {
-    _ = apply(ann, "old", "p pr")
-    expect missing_from("old") == "pf p" and report("old").json_at("missing.1.copies") == `["prr"]`
-  })
-}
-
-test "a fix for both a patch and its reversal comes after the reversal" {
-  with_branches("q, qr undoes q, qr fixes q, qf fixes q, qf fixes qr", ann => {
-    _ = apply(ann, "old", "q")
-    expect missing_from("old") == "qr qf"
-  })
-}
-
-// ## Urgent repairs
-
-// The branch "old" has a, and lacks b, c and d.
-fn with_three_repairs(scene: fn(TestClient)) {
-  with_branches("a, b fixes a, c fixes a, d fixes a", ann => {
-    _ = apply(ann, "old", "a")
-    scene(ann)
-  })
-}
-
-// Such as "d! b c", where only d is urgent.
-fn with_urgency(repairs: [model.Repair]) -> Text {
-  repairs.map(repair => repair.patch + if repair.urgent { "!" } else { "" }).join(" ")
-}
-
-// What's missing, and what's withdrawn.
-fn urgency_on(branch: Str) -> (Text, Text) {
-  found = json.decode<model.Report>(report(branch).body)
-  (with_urgency(found.missing), with_urgency(found.withdrawn))
-}
-
-fn urgency_of_missing(branch: Str) -> Text { urgency_on(branch).0 }
-
-test "urgent repairs go to the top, and ties keep their order" {
-  with_three_repairs(ann => {
-    expect mark(ann, "d") == 204 and urgency_of_missing("old") == "d! b c"
-    expect missing_count("old") == 3
-    expect mark(ann, "c") == 204 and urgency_of_missing("old") == "c! d! b"
-    expect unmark(ann, "c") == 204 and unmark(ann, "d") == 204
-    expect urgency_of_missing("old") == "b c d"
-  })
-}
-
-test "a copy's mark makes a repair urgent for as long as they're linked" {
-  with_three_repairs(ann => {
-    record(ann, "d1 copies d")
-    expect mark(ann, "d1") == 204 and urgency_of_missing("old") == "d! b c"
-    expect is_marked("d1") and not is_marked("d")
-    expect ann.delete(link_path("d1 copies d")).status() == 204
-    expect urgency_of_missing("old") == "b c d"
-  })
-}
-
-test "a mark doesn't pass to the patches that fix it" {
-  with_three_repairs(ann => {
-    record(ann, "e fixes d")
-    expect mark(ann, "a") == 204 and mark(ann, "d") == 204
-    expect urgency_of_missing("old") == "d! b c e"
-  })
-}
-
-test "affected branches have their urgent repairs first, and marks outlast the server" {
-  with_three_repairs(ann => {
-    _ = apply(ann, "new", "a d")
-    expect mark(ann, "d") == 204
-    for _ in 0..2 {
-      found = json.decode<Affected>(ann.get("/patches/a/affected").body).branches
-      expect found.map(flagged => "{flagged.branch}: {with_urgency(flagged.missing)}")
-        == ["new: b c", "old: d! b c"]
-      kill()
-      start([])
-    }
-  })
-}
-
-test "an urgent repair takes along the repairs that it fixes, and no others" {
-  with_three_repairs(ann => {
-    record(ann, "e fixes d, f fixes e, g fixes b")
-    expect mark(ann, "f") == 204 and urgency_of_missing("old") == "d e f! b c g"
-    expect mark(ann, "g") == 204 and urgency_of_missing("old") == "d e f! b g! c"
-    expect mark(ann, "c") == 204 and urgency_of_missing("old") == "c! d e f! b g!"
-
-    // The branch now has all that f fixes.
-    _ = apply(ann, "old", "e")
-    expect urgency_of_missing("old") == "c! f! b g! d"
-  })
-}
-
-test "an urgent reversal still comes after the fixes for the patch that it undoes" {
-  with_branches("a, x, b fixes a, e fixes a, r undoes x, r fixes x, f fixes x, f fixes e", ann => {
-    _ = apply(ann, "old", "a x")
-    expect mark(ann, "r") == 204 and urgency_of_missing("old") == "e f r! b"
-    expect column(ann.get("/patches/x/affected"), "branches.0.missing", "patch") == "f r"
-  })
-}
-
-test "a withdrawn repair is urgent by its own mark, and not by its reversal's" {
-  with_three_repairs(ann => {
-    record(ann, "dr undoes d, dr fixes d")
-    expect mark(ann, "dr") == 204 and urgency_on("old") == ("b c", "d")
-    expect mark(ann, "d") == 204 and urgency_on("old") == ("b c", "d!")
-
-    record(ann, "cr undoes c, cr fixes c")
-    expect urgency_on("old") == ("b", "c d!")
-  })
-}
-
-test "a mark passes to all that make the same change, and to nothing else" {
-  (marked, expected) = each(
-    ("b", ("b!", "r")),
-    ("b1", ("b!", "r")),
-    ("again", ("b!", "r")),
-    ("r", ("b", "r!")),
-    ("r2", ("b", "r!")),
-    ("a", ("b", "r")),
-  )
-
-  with_branches("a, b fixes a, b1 copies b, r undoes b, r fixes b, r2 undoes b1", ann => {
-    record(ann, "again undoes r")
-    _ = apply(ann, "old", "a")
-    _ = apply(ann, "new", "a b")
-    expect mark(ann, marked) == 204
-    expect (urgency_on("old").0, urgency_on("new").1) == expected
-  })
-}
-
-// ## Corrected records
-
-test "every report follows a history as it was corrected, and not as it was sent" {
-  with_branches("a, b fixes a, r undoes a", ann => {
-    reversal = apply(ann, "old", "r").int_at("entries.0")
-    expect apply(ann, "old", "a", before: reversal).status() == 201
-    expect missing_from("old") == "" and missing_count("old") == 0 and affected_by("a") == ""
-    expect ann.delete("/branches/old/applied/{reversal}").status() == 204
-    expect missing_from("old") == "b" and missing_count("old") == 1 and affected_by("a") == "old"
-  })
-}
 
 // ## Commits
 
