@@ -192,6 +192,11 @@ pub fn post_ids(client: TestClient, ids: [Text], branch: Str? = none) -> Reply {
 
 // ## Tags
 
+// b fixes a.
+pub fn mainline_log() -> List<Commit> {
+  [commit("a"), commit("b", [`Fixes: a*12 ("net: fix a leak")`])]
+}
+
 // Such as "b*40 fixes a*12 waiting, c*40 fixes b*12 circular", but written out.
 pub fn tags_at(reply: Reply, list: Str) -> Text {
   tags = List.filled_by(reply.int_at("{list}.size"), at => {

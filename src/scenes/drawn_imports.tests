@@ -10,7 +10,7 @@ import ../main { with_server }
 import ../model { Model }
 import ../tag_model { Importer }
 import ../trees
-import ./model_helpers { answer_of }
+import ./model_helpers { answer_of, expect_stored, sentence_of, stored_links }
 
 with main
 
@@ -21,22 +21,7 @@ fn commits_with(patches: [Int], lines: [tag_model.Line]) -> List<Commit> {
   })
 }
 
-fn sentence_in_full(link: model.Link) -> Text {
-  "{tag_model.id(link.patch)} {link.kind.name} {tag_model.id(link.target)}"
-}
-
-// The same as `expect_stored`, for patches that have commits' ids.
-fn expect_imported(records: Model, recorded: [Int]) {
-  expect texts_of("select concat_ws(' ', patch, kind, target) from link").sorted()
-    == records.links.map(sentence_in_full).sorted()
-  expect texts_of("select concat_ws(' ', id, base, not is_reversal) from patch").sorted()
-    == recorded
-      .map(patch => {
-        made = records.effect(patch)
-        "{tag_model.id(patch)} {tag_model.id(made.original)} {if made.puts_in { "t" } else { "f" }}"
-      })
-      .sorted()
-}
+fn sentence_in_full(link: model.Link) -> Text { sentence_of(link, tag_model.id) }
 
 test "tags that agree give the same links, however they're ordered, split, repeated or raced" {
   set_time_limit(5m)
@@ -61,7 +46,7 @@ test "tags that agree give the same links, however they're ordered, split, repea
       expect statuses.all(status => status == 200)
     }
 
-    expect_imported(records, records.patches())
+    expect_stored(records, records.patches(), tag_model.id)
     expect unlinked() == ""
   })
 }
@@ -79,8 +64,7 @@ test "a stable branch's log is imported as what the branch did, whichever log co
     _ = post_commits(ann, mainline)
 
     expect missing_from("old") == expected.missing().join(" ")
-    expect texts_of("select concat_ws(' ', patch, kind, target) from link").sorted()
-      == expected.links.sorted()
+    expect stored_links() == expected.links.sorted()
     expect unlinked() == ""
   })
 }
@@ -120,7 +104,7 @@ test "careless tags, and links made or retracted by hand, end as they do in a pl
       }
 
       expect unlinked() == expected.unlinked().join(", ")
-      expect_imported(expected.records, expected.recorded)
+      expect_stored(expected.records, expected.recorded, tag_model.id)
     }
 
     expect texts_of("select concat_ws(' ', patch, kind, target, recorded_by) from link").sorted()

@@ -2,7 +2,7 @@
 import random
 import tasks
 import ../drawn
-import ../helpers { admin }
+import ../helpers { admin, texts_of }
 import ../main
 import ../model { Model, Write }
 import ./model_helpers { expect_stored, send, with_records }
@@ -15,7 +15,8 @@ test "a write is refused just when it would spoil the records, and no stored cha
   with_records(drawn.first_records, ann => {
     for write in drawn.careless_writes(edit rng, records, 50) {
       expect send(ann, write) == records.write(write)
-      expect_stored(records)
+      expect_stored(records, records.patches(), model.id)
+      expect texts_of("select id from patch order by number") == records.patches().map(model.id)
     }
   })
 }
@@ -52,6 +53,6 @@ test "two writes that are sent at once end as if one had come first" {
       expect answers[i] == records.write(writes[i])
     }
 
-    expect_stored(records)
+    expect_stored(records, records.patches(), model.id)
   })
 }

@@ -35,12 +35,23 @@ pub fn answer_of(reply: Reply) -> Text {
   if reply.status() == 409 { refusal(reply) } else { "{reply.status()}" }
 }
 
-// The database has just the model's links, and has the change of each patch right.
-pub fn expect_stored(records: Model) {
-  expect texts_of("select concat_ws(' ', patch, kind, target) from link").sorted()
-    == records.links.map(link => link.sentence()).sorted()
-  expect texts_of("select base || ' ' || (not is_reversal) from patch order by number")
-    == records.patches()
-      .map(patch => records.effect(patch))
-      .map(made => "{made.original} {made.puts_in}")
+// Such as "b fixes a", where `id_of` gives each numbered patch's id.
+pub fn sentence_of(link: model.Link, id_of: fn(Int) -> Text) -> Text {
+  "{id_of(link.patch)} {link.kind.name} {id_of(link.target)}"
+}
+
+pub fn stored_links() -> List<Text> {
+  texts_of("select concat_ws(' ', patch, kind, target) from link").sorted()
+}
+
+// The database has just the model's links and the patches `recorded`, each with the right change.
+pub fn expect_stored(records: Model, recorded: [Int], id_of: fn(Int) -> Text) {
+  expect stored_links() == records.links.map(link => sentence_of(link, id_of)).sorted()
+  changes = recorded.map(patch => {
+    made = records.effect(patch)
+    "{id_of(patch)} {id_of(made.original)} {made.puts_in}"
+  })
+
+  expect texts_of("select id || ' ' || base || ' ' || (not is_reversal) from patch").sorted()
+    == changes.sorted()
 }

@@ -1,7 +1,7 @@
 // Importing a stable branch's reverts, and its backports of mainline's.
 import ../helpers {
-  Commit, admin, all_links, commit, counts, link_path, missing_from, post_commits, report, spelled,
-  unlinked, with_branches,
+  Commit, admin, all_links, commit, counts, link_path, mainline_log, missing_from, post_commits,
+  report, spelled, unlinked, with_branches,
 }
 import ../main { with_server }
 
@@ -14,8 +14,6 @@ fn stable_log() -> List<Commit> {
     commit("2", ["This reverts commit 1*40 which is", "commit a*40 upstream."]),
   ]
 }
-
-fn mainline_log() -> List<Commit> { [commit("a"), commit("b", ["Fixes: a*12"])] }
 
 test "a branch that reverted its backport isn't flagged for it" {
   with_branches("x", ann => {

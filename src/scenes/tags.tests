@@ -1,8 +1,9 @@
 // How the tags in commits become links, or wait to.
 import tasks
 import ../helpers {
-  Commit, add_member, admin, all_links, apply, commit, counts, history_of, link_path, missing_from,
-  patch_of, post_commits, post_patch, record, report, spelled, tags_at, unlinked, with_branches,
+  Commit, add_member, admin, all_links, apply, commit, counts, history_of, link_path, mainline_log,
+  missing_from, patch_of, post_commits, post_patch, record, report, spelled, tags_at, unlinked,
+  with_branches,
 }
 import ../main { with_server }
 
@@ -10,15 +11,13 @@ with main
 
 // ## Tags
 
-fn leak_commits() -> List<Commit> {
-  [commit("a"), commit("b", [`Fixes: a*12 ("net: fix a leak")`]), commit("c", ["Fixes: b*12"])]
-}
-
+fn log_with_follow_up() -> List<Commit> { mainline_log() + [commit("c", ["Fixes: b*12"])] }
 fn backport() -> Commit { commit("1", ["[ Upstream commit a*40 ]"]) }
 
 test "a log's tags become links, and tell a branch what it lacks" {
   with_branches("x", ann => {
-    expect post_commits(ann, leak_commits()).body == `{"recorded":3,"applied":0,"unlinked":[]}`
+    expect post_commits(ann, log_with_follow_up()).body
+      == `{"recorded":3,"applied":0,"unlinked":[]}`
     expect counts(post_commits(ann, [backport()], "old")) == "1 recorded, 1 applied"
     expect missing_from("old") == spelled("b*40 c*40")
     expect counts(post_commits(ann, [backport()], "old")) == "0 recorded, 0 applied"
@@ -71,7 +70,7 @@ test "a hash only fits an id of 40 lower-case hex digits" {
 
 test "sending a commit again retries its unlinked tags, but brings back no retracted link" {
   with_server(() => {
-    log = leak_commits() + [commit("3", ["commit a*40 upstream.", "commit b*40 upstream."])]
+    log = log_with_follow_up() + [commit("3", ["commit a*40 upstream.", "commit b*40 upstream."])]
     _ = post_commits(admin(), log)
     for sentence in ["c*40 fixes b*40", "3*40 copies a*40"] {
       expect admin().delete(link_path(spelled(sentence))).status() == 204
@@ -98,7 +97,7 @@ test "a call has at most 5,000 tags, and one that a commit repeats counts once" 
 
 test "a tag is linked once its patch is recorded, in the name of whoever first sent it" {
   with_branches("x", ann => {
-    (bo, log) = (add_member("bo"), leak_commits())
+    (bo, log) = (add_member("bo"), log_with_follow_up())
     _ = post_commits(ann, [backport()], "old")
     for client in [ann, bo] {
       for at in [2, 1] { expect post_commits(client, [log[at]]).status() == 200 }
