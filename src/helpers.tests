@@ -29,16 +29,19 @@ pub const stored_history: Sql = """
 
 // ## Callers
 
-fn with_token(name: Str, token: Str) -> TestClient {
+pub fn with_token(name: Str, token: Str) -> TestClient {
   as_user(name).with_header("authorization", "Bearer {token}")
 }
 
 pub fn admin() -> TestClient { with_token("admin", admin_token) }
 
+pub fn post_account(staff: TestClient, name: Str, role: Str) -> Reply {
+  staff.post("/accounts", json.object().text("name", name).text("role", role).finish())
+}
+
 // The first member's id is 2.
 pub fn add_member(name: Str) -> TestClient {
-  body = json.object().text("name", name).text("role", "member").finish()
-  id = admin().post("/accounts", body).int_at("id")
+  id = post_account(admin(), name, "member").int_at("id")
   with_token(name, admin().post("/accounts/{id}/token", "").text_at("token"))
 }
 

@@ -47,6 +47,32 @@ test "a log fits around entries that were added by hand, and a repeat goes by it
   })
 }
 
+test "only a repeated patch's first entry moves, so it may take two calls to put it in order" {
+  with_branches("x", ann => {
+    _ = post_commits(ann, log_of("a b c"))
+    _ = apply(ann, "old", ids_of("c a c b"))
+    by_hand = entries_of("old")
+    for expected in ["a c b c", "a b c c", "a b c c"] {
+      expect post_commits(ann, log_of("a b c"), "old").int_at("applied") == 0
+      expect history_of("old") == ids_of(expected)
+      expect entries_of("old").sorted_by(entry => entry.id) == by_hand
+    }
+  })
+}
+
+test "a log that's sent again brings a removed entry back to its place, with a new id" {
+  with_branches("x", ann => {
+    _ = post_commits(ann, log_of("a b c"), "old")
+    before = entries_of("old")
+    expect ann.delete("/branches/old/applied/{before[1].id}").status() == 204
+    expect counts(post_commits(ann, log_of("a b c"), "old")) == "0 recorded, 1 applied"
+    expect history_of("old") == ids_of("a b c")
+    after = entries_of("old")
+    expect after[0] == before[0] and after[2] == before[2]
+    expect before.all(entry => entry.id != after[1].id)
+  })
+}
+
 // Draws a stretch of `log`, which isn't empty.
 fn any_stretch(edit rng: random.Rng, log: [Text]) -> List<Text> {
   from = rng.below(log.size)

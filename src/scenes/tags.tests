@@ -82,6 +82,20 @@ test "sending a commit again retries its unlinked tags, but brings back no retra
   })
 }
 
+test "a hash of another length makes a retracted link again, in the name of its own sender" {
+  with_server(() => {
+    (ann, bo) = (add_member("ann"), add_member("bo"))
+    (b, link) = (commit("b", ["Fixes: a*12"]), link_path(spelled("b*40 fixes a*40")))
+    _ = post_commits(ann, [commit("a"), b])
+    expect ann.delete(link).status() == 204
+    expect post_commits(ann, [b]).status() == 200 and all_links() == ""
+
+    _ = post_commits(bo, [commit("b", ["Fixes: a*13"])])
+    expect all_links() == "b fixes a"
+    expect ann.delete(link).status() == 403 and bo.delete(link).status() == 204
+  })
+}
+
 test "a call has at most 5,000 tags, and one that a commit repeats counts once" {
   set_time_limit(2m)
   with_server(() => {
