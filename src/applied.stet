@@ -12,6 +12,7 @@ import ./access
 import ./branches
 import ./names { BranchName, PatchId }
 import ./patches
+import ./planner
 import ./spots { Gap, Spot }
 
 pub fn add_routes(edit router: http.Router<Text>) {
@@ -98,14 +99,14 @@ pub fn follow_log(edit tx: Tx, user: MaybeStaff<Text>, branch: Int, ids: [Text])
 
 // Finds the first entry of each of these patches that the history lists.
 fn first_entries(edit tx: Tx, branch: Int, ids: [Text]) -> Map<Text, Entry> {
-  // Postgres may search the whole history, and only hashes the ids if it plans with them in hand.
-  tx.execute("select set_config('plan_cache_mode', 'force_custom_plan', true)")
+  // Postgres may go through the whole history, so it has to hash the ids.
+  planner.steer_write(edit tx, :lookups)
   found = tx.all<Entry>("""
     select distinct on (patch) * from {access.history(branch)} where patch = any({ids})
     order by patch, position, part, place
     """)
 
-  tx.execute("select set_config('plan_cache_mode', 'auto', true)")
+  planner.steer_write(edit tx, :cached_lookups)  // for the rest of the import
   Map.of(found, entry => (entry.patch, entry))
 }
 

@@ -72,8 +72,7 @@ fn save(
   contents: Contents,
   branch_name: BranchName?,
 ) -> Imported {
-  database.lock_records(edit tx)
-  database.prefer_indexes(edit tx)
+  database.begin_records_write(edit tx)
   ids = contents.subjects.keys()
   branch = branch_name.map(name => find_branch(edit tx, user, name))
   recorded = patches.add_new(edit tx, user, contents.subjects)

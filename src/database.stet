@@ -1,6 +1,7 @@
-// The tables, and how they're searched.
+// The tables, and the lock on the records.
 import server/db { Tx }
 import server/idempotency_sql
+import ./planner
 
 pub type Migrations {}
 
@@ -134,17 +135,15 @@ pub Migrations is db.Schema {
   ]
 }
 
-// A write to the patches, links or tags calls this before it reads any of them. Such writes take
-// turns across all servers, in the order that they come, so none conflicts with another or is run
-// again.
+// A write to the patches, links or tags calls this before it reads any of them.
+pub fn begin_records_write(edit tx: Tx) {
+  lock_records(edit tx)
+  planner.steer_write(edit tx, :cached_lookups)
+}
+
+// Such writes take turns across all servers, in the order that they come, so none conflicts with
+// another or is run again. This is only public for the claims in main.stet.
 pub fn lock_records(edit tx: Tx) {
   // A lock belongs to the whole database, which another installation may share.
   tx.execute("select pg_advisory_xact_lock(hashtext('records in ' || current_schema()))")
-}
-
-// For the rest of a transaction that looks up many rows by their keys. An import outgrows
-// Postgres's statistics within seconds, and it would then scan a table that it took for empty, once
-// for each key. It would also take longer to compile such a statement than to run it.
-pub fn prefer_indexes(edit tx: Tx) {
-  tx.execute("select set_config('enable_seqscan', 'off', true), set_config('jit', 'off', true)")
 }

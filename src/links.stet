@@ -79,8 +79,7 @@ fn ends_of(links: [Link]) -> List<Text> { links.flat_map(link => [link.patch, li
 data StoredChange is Row { id: Text, change: Change }
 data FixedChange is Row { repair: Change, cause: Text, cause_is_reversal: Bool }
 
-// In these statements, `offset 0` makes each step a lookup by index. As a join, each step may scan
-// the whole table.
+// In these statements, `offset 0` makes each step a lookup by index, as planner.stet explains.
 fn load_nearby(edit tx: Tx, new: [Link]) -> Nearby {
   patches = access.patches()
   stored = tx.all<StoredChange>("""

@@ -50,8 +50,7 @@ data NewPatch is Json {
 data Added is Json, Row { id: Id<Patches> }
 
 fn add_patch(user: MaybeStaff<Text>, edit tx: Tx, new: NewPatch) -> Created<Added> {
-  database.lock_records(edit tx)
-  database.prefer_indexes(edit tx)
+  database.begin_records_write(edit tx)
   added = tx.execute_one<Added>("""
     insert into {access.writable_patches()} (id, subject, base, is_reversal, recorded_by)
     values ({new.id}, {new.subject}, {new.id}, false, {access.account_id(user.caller)})
@@ -141,16 +140,14 @@ fn patches_of(found: [Link], kind: Kind) -> List<Text> {
 }
 
 fn add_link(user: MaybeStaff<Text>, edit tx: Tx, id: PatchId, kind: Kind, target: PatchId) {
-  database.lock_records(edit tx)
-  database.prefer_indexes(edit tx)
+  database.begin_records_write(edit tx)
   link = Link { patch: find(edit tx, id).id, kind, target: find(edit tx, target).id }
   moved = links.add(edit tx, user, link)
   tags.follow_link(edit tx, link, moved)
 }
 
 fn retract_link(user: MaybeStaff<Text>, edit tx: Tx, id: PatchId, kind: Kind, target: PatchId) {
-  database.lock_records(edit tx)
-  database.prefer_indexes(edit tx)
+  database.begin_records_write(edit tx)
   links.retract(edit tx, user, Link { patch: id, kind, target })
 }
 

@@ -13,6 +13,7 @@ import ./branches { Branch }
 import ./changes { Change, Derivation, Fix }
 import ./names { BranchName, PatchId }
 import ./patches
+import ./planner
 import ./repairs
 import ./standing { Standing, Step }
 import ./withdrawals { Withdrawals }
@@ -126,22 +127,7 @@ fn report_on_flagged(
 }
 
 // ## Loading
-// Postgres's statistics may know nothing of the newest records. It then takes many rows for one or
-// two, and may go through them again for each row of another table. So each statement says how to
-// search.
-
-type Search =
-  | lookups  // For a statement in which `offset 0` makes each step a lookup by index.
-  | joins    // Postgres chooses, by the tables' present sizes.
-
-fn search_by(edit tx: Tx, search: Search) {
-  // A plan that's kept from an earlier call is for the tables as they were. Postgres also only
-  // hashes a list if it plans with that in hand.
-  _ = tx.one<Text>("""
-    select set_config('plan_cache_mode', 'force_custom_plan', true) || set_config('jit', 'off', true)
-      || set_config('enable_seqscan', {search == :joins}::text, true)
-    """)
-}
+// Each statement says how to search, as planner.stet explains.
 
 // Looking up a history's patch takes about as long as passing over this many.
 const lookup_cost = 20
@@ -180,7 +166,7 @@ data SharedStep is Row { step: Step, branches: List<Int> }
 
 // Loads these branches' last steps. One that several of them took is loaded once.
 fn load_steps(edit tx: Tx, branch_ids: [Int], fixes: [Fix]) -> List<SharedStep> {
-  search_by(edit tx, :joins)
+  planner.steer_report(edit tx, :joins)
   steps = last_steps(histories_of(edit tx, branch_ids), fixes)
   tx.all<SharedStep>("""
     select patch, base, is_reversal, array_agg(branch) as branches
@@ -201,7 +187,7 @@ data BranchStep is Row { branch: Text, step: Step }
 
 // Loads every branch's last steps.
 fn load_steps_near(edit tx: Tx, fixes: [Fix]) -> List<BranchStep> {
-  search_by(edit tx, :joins)
+  planner.steer_report(edit tx, :joins)
   steps = last_steps(access.histories(), fixes)
   tx.all<BranchStep>("""
     select branch.name as branch, last.patch, last.base, last.is_reversal
@@ -212,7 +198,7 @@ fn load_steps_near(edit tx: Tx, fixes: [Fix]) -> List<BranchStep> {
 
 // Loads each change that one of these branches has made, and that some patch fixes.
 fn load_causes(edit tx: Tx, branch_ids: [Int]) -> List<Change> {
-  search_by(edit tx, :joins)
+  planner.steer_report(edit tx, :joins)
   (recorded, entries) = (access.patches(), histories_of(edit tx, branch_ids))
   tx.all<Change>("""
     select distinct fixed.base, fixed.is_reversal
@@ -236,7 +222,7 @@ data FixRow is Row {
 // Beside the fixes, `found` has a row with no patch for each change that's reached. Only those rows
 // are searched from, so a change is searched once, however many bugs it fixes.
 fn load_fixes(edit tx: Tx, causes: [Change]) -> List<Fix> {
-  search_by(edit tx, :lookups)
+  planner.steer_report(edit tx, :lookups)
   (recorded, links) = (access.patches(), access.links())
   (bases, reversals) = (causes.map(cause => cause.base), causes.map(cause => cause.is_reversal))
   rows = tx.all<FixRow>("""
@@ -271,7 +257,7 @@ fn load_fixes(edit tx: Tx, causes: [Change]) -> List<Fix> {
 // Finds which of the repairs in `fixes` are withdrawn. The fix that disputes a base needn't be
 // among them, so it's looked for in all of the records, and every report gets the same answer.
 fn load_withdrawals(edit tx: Tx, request: Request, fixes: [Fix]) -> Withdrawals {
-  search_by(edit tx, :lookups)
+  planner.steer_report(edit tx, :lookups)
   (recorded, links) = (access.patches(), access.links())
   derivations = tx.all<Derivation>("""
     select link.patch, link.target as source, link.kind = 'undoes' as undoes
@@ -287,7 +273,7 @@ fn load_withdrawals(edit tx: Tx, request: Request, fixes: [Fix]) -> Withdrawals 
 }
 
 fn load_candidates(edit tx: Tx, changes: [Change]) -> List<Candidate> {
-  search_by(edit tx, :lookups)
+  planner.steer_report(edit tx, :lookups)
   links = access.links()
   tx.all<Candidate>("""
     select id, number, subject, base, is_reversal,

@@ -1,5 +1,8 @@
 // Turns the tags in commits' messages into links, and lists those that can't be linked yet. A tag
 // is kept even once it's linked, so that sending it again can't bring back a retracted link.
+//
+// In these statements, `offset 0` keeps a subquery as a lookup by its own key, however few tags
+// Postgres thinks there are (see planner.stet).
 import json { Json }
 import sql { Row }
 import server/db { Page, Tx }
@@ -37,6 +40,7 @@ fn list_unlinked(_: SignedIn<Text>, edit tx: Tx, paging: owned.Wanted<1000>) -> 
   tx.page<Unlinked>(access.unlinked(), "number", paging.page())
 }
 
+// Without the subquery, Postgres may go through every unlinked tag in order of number.
 pub fn unlinked_of(edit tx: Tx, ids: [Text]) -> List<Unlinked> {
   tx.all<Unlinked>("""
     select * from (select * from {access.unlinked()} where patch = any({ids}) offset 0) own
