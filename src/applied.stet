@@ -3,13 +3,13 @@
 import error
 import json { Json }
 import sql { Row }
-import server/db { Page, Tx }
-import server/http { Created, MaybeStaff, SignedIn }
-import server/owned
+import server/db { Tx }
+import server/http { Created, MaybeStaff }
 import server/row
 import server/verbs { Verbs }
 import ./access
 import ./branches
+import ./histories { Entry }
 import ./names { BranchName, PatchId }
 import ./patches
 import ./planner
@@ -17,7 +17,6 @@ import ./spots { Gap, Spot }
 
 pub fn add_routes(edit router: http.Router<Text>) {
   router.change("POST /branches/:name/applied", add_entries)
-  router.query("GET /branches/:name/applied", list_entries)
   router.change("DELETE /branches/:name/applied/:entry", delete_entry)
 }
 
@@ -159,67 +158,6 @@ fn make_room(
   }
 
   room.free
-}
-
-// `moves` counts the times that an import has put it somewhere else.
-data Entry is Row { id: Int, patch: Text, spot: Spot = Spot { position: 0 }, moves: Int = 0 }
-
-Entry is Json {
-  skip spot
-  skip moves
-}
-
-// Where a page ended. Its spot is only right until entries next shift, so this has its entry too.
-data Bookmark {
-  entry: Int,
-  moves: Int,
-  shifts: Int,    // How many calls had shifted some of the branch's entries.
-  by_spot: Text,  // The library's `next`.
-}
-
-fn Bookmark.text(self) -> Text { "{@entry}.{@moves}.{@shifts}.{@by_spot}" }
-
-fn Bookmark.parse(text: Str) -> Bookmark? {
-  [entry, moves, shifts, by_spot] = text.split('.').list() else return none
-  Bookmark {
-    entry: try entry.to_int(),
-    moves: try moves.to_int(),
-    shifts: try shifts.to_int(),
-    by_spot,
-  }
-}
-
-fn list_entries(
-  _: SignedIn<Text>,
-  edit tx: Tx,
-  name: BranchName,
-  paging: owned.Wanted<1000>,
-) -> Page<Entry> {
-  branch = branches.find(edit tx, name).id.value
-  shifts = row.required(tx.one<Int>("select shifts from {access.branches()} where id = {branch}"))
-  var rows = access.history(branch), wanted = paging.page()
-
-  // Any other text is left for the library to judge.
-  if wanted.after is some(text) and Bookmark.parse(text) is some(mark) {
-    if mark.shifts == shifts {
-      wanted.after = mark.by_spot
-    } else {
-      spot = tx.one<Spot>("select * from {rows} where id = {mark.entry} and moves = {mark.moves}")
-        else fail error.conflict(
-          "The history has changed, so start from its first page.",
-          code: "place_lost",
-        )
-      rows = rows.where("(position, part, place) > ({spot.position}, {spot.part}, {spot.place})")
-      wanted.after = none
-    }
-  }
-
-  var page = tx.page<Entry>(rows, "position, part, place", wanted)
-  if page.next is some(by_spot) and page.items.last() is some(last) {
-    page.next = Bookmark { entry: last.id, moves: last.moves, shifts, by_spot }.text()
-  }
-
-  page
 }
 
 // This corrects a mistake in the record. To undo a patch, apply its reversal.

@@ -14,6 +14,7 @@ import ./applied
 import ./branches
 import ./commits
 import ./database
+import ./paging
 import ./patches
 import ./reports
 import ./tags
@@ -25,6 +26,7 @@ fn add_routes(edit router: http.Router<Text>) {
   tags.add_routes(edit router)
   branches.add_routes(edit router)
   applied.add_routes(edit router)
+  paging.add_routes(edit router)
   reports.add_routes(edit router)
   router.health("/healthz", () => true)
 }
