@@ -2,14 +2,12 @@
 // and then applied again.
 import error
 import json { Json }
-import sql { Row }
 import server/db { Tx }
 import server/http { Created, MaybeStaff }
-import server/row
 import server/verbs { Verbs }
 import ./access
 import ./branches
-import ./histories { Entry }
+import ./histories { Entry, NewEntry }
 import ./names { BranchName, PatchId }
 import ./patches
 import ./planner
@@ -20,30 +18,26 @@ pub fn add_routes(edit router: http.Router<Text>) {
   router.change("DELETE /branches/:name/applied/:entry", delete_entry)
 }
 
-// Repeats count too.
-const max_entries = 2_000_000
-
 type Batch = List<PatchId> where 1 <= it.size <= 1000
 
 // The patches are oldest first. They go at the end of the history, or just before the given entry.
-data NewEntries is Json { patches: Batch, before: Int? = none }
+data Addition is Json { patches: Batch, before: Int? = none }
 data Added is Json { entries: List<Int> }
-data Slot is Row { spot: Spot, patch: Text }
 
 fn add_entries(
   user: MaybeStaff<Text>,
   edit tx: Tx,
   name: BranchName,
-  new: NewEntries,
+  new: Addition,
 ) -> Created<Added> {
-  branch = branches.find_kept(edit tx, user, name)
+  branch = branches.find_kept(edit tx, user, name).id.value
   ids = new.patches.map(id => "{id}")
   known = Set.of(tx.all<Text>("select id from {access.patches()} where id = any({ids})"))
   if ids.find_where(id => not known.has(id)) is some(at) {
     fail patches.unknown_patch("patches[{at}]")
   }
 
-  history = access.kept_history(user, branch.id.value)
+  history = access.kept_history(user, branch)
   if new.before is some(entry)
       and tx.one<Int>("select id from {history} where id = {entry}") is none {
     fail error.with_field(
@@ -52,23 +46,10 @@ fn add_entries(
     )
   }
 
-  gap = Gap { before: new.before, size: ids.size }
-  free = make_room(edit tx, user, branch.id.value, [gap], new_count: ids.size)
-  _ = tx.insert_all(history, List.filled_by(ids.size, at => Slot {
-    spot: free[at],
-    patch: ids[at],
-  }))
-
-  // They're all in one part of one position, or else each has a position of its own.
-  (first, last) = (free[0], free[ids.size - 1])
-  entries = tx.all<Int>("""
-    select id from {history}
-    where position = any({free.map(spot => spot.position)}) and part = {first.part}
-      and place between {first.place} and {last.place}
-    order by position, place
-    """)
-
-  Created(Added { entries })
+  histories.check_limit(edit tx, branch, ids.size)
+  free = spots.open(edit tx, user, branch, [Gap { before: new.before, size: ids.size }])
+  entries = List.filled_by(ids.size, at => NewEntry { spot: free[at], patch: ids[at] })
+  Created(Added { entries: histories.insert(edit tx, history, entries) })
 }
 
 // Takes a log's patches, once each and oldest first. Adds those that the history doesn't list, and
@@ -78,13 +59,14 @@ pub fn follow_log(edit tx: Tx, user: MaybeStaff<Text>, branch: Int, ids: [Text])
   (placed, gaps) = plan(ids, listed)
   if placed.is_empty() { return 0 }
 
-  free = make_room(edit tx, user, branch, gaps, new_count: ids.size - listed.size)
+  histories.check_limit(edit tx, branch, ids.size - listed.size)
+  free = spots.open(edit tx, user, branch, gaps)
   history = access.kept_history(user, branch)
-  var new = List<Slot>()
+  var new = List<NewEntry>()
   for at, patch in placed {
     spot = free[at]
     match listed.get(patch) {
-      none => new.push(Slot { spot, patch })
+      none => new.push(NewEntry { spot, patch })
       some(entry) => tx.execute("""
         update {history} set position = {spot.position}, part = {spot.part}, place = {spot.place},
           moves = moves + 1
@@ -93,7 +75,7 @@ pub fn follow_log(edit tx: Tx, user: MaybeStaff<Text>, branch: Int, ids: [Text])
     }
   }
 
-  tx.insert_all(history, new)
+  histories.insert(edit tx, history, new).size
 }
 
 // Finds the first entry of each of these patches that the history lists.
@@ -130,38 +112,8 @@ fn plan(ids: [Text], listed: Map<Text, Entry>) -> (List<Text>, List<Gap>) {
   (placed, gaps)
 }
 
-// Returns free spots for `gaps`, which are in the history's order. `new_count` of them are for new
-// entries.
-fn make_room(
-  edit tx: Tx,
-  user: MaybeStaff<Text>,
-  branch: Int,
-  gaps: [Gap],
-  new_count: Int,
-) -> List<Spot> {
-  end = row.required(tx.execute_one<Int>("""
-    update {access.kept_branches(user)} set next_position = next_position + {gaps.sum(gap => gap.size)}
-    where id = {branch} returning next_position
-    """))
-
-  // Every entry that was ever added has moved `end` on, so most histories needn't be counted.
-  history = access.kept_history(user, branch)
-  if new_count > 0
-      and end > max_entries
-      and row.required(tx.one<Int>("select count(*) from {history}")) + new_count > max_entries {
-    fail error.conflict("A history holds at most {max_entries} entries.", code: "history_full")
-  }
-
-  room = spots.open(edit tx, history, gaps, end)
-  if room.has_shifted {
-    tx.execute("update {access.kept_branches(user)} set shifts = shifts + 1 where id = {branch}")
-  }
-
-  room.free
-}
-
 // This corrects a mistake in the record. To undo a patch, apply its reversal.
 fn delete_entry(user: MaybeStaff<Text>, edit tx: Tx, name: BranchName, entry: Int) {
-  branch = branches.find_kept(edit tx, user, name)
-  tx.must_change("delete from {access.kept_history(user, branch.id.value)} where id = {entry}")
+  branch = branches.find_kept(edit tx, user, name).id.value
+  tx.must_change("delete from {access.kept_history(user, branch)} where id = {entry}")
 }

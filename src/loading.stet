@@ -6,6 +6,7 @@ import server/http { Request }
 import ./access { Applied }
 import ./advice { Candidate }
 import ./changes { Change, Derivation, Fix }
+import ./histories
 import ./planner
 import ./standing { Standing, Step }
 import ./withdrawals { Withdrawals }
@@ -16,11 +17,11 @@ const lookup_cost = 20
 // Postgres takes a new branch's history for empty, and would look up its patches however many there
 // are. So it isn't shown the ids of long histories, and takes each for an average one.
 fn histories_of(edit tx: Tx, branch_ids: [Int]) -> sql.Rows<Applied> {
-  ends = tx.all<Int>("select next_position from {access.branches()} where id = any({branch_ids})")
+  most_entries = histories.length_bound(edit tx, branch_ids)
   patch_count =
     tx.one<Int>("select number from {access.patches()} order by number desc limit 1") else 0
   access.histories().where(
-    if ends.sum() > patch_count / lookup_cost {
+    if most_entries > patch_count / lookup_cost {
       "branch in (select * from unnest({branch_ids}::bigint[]))"
     } else {
       "branch = any({branch_ids})"

@@ -5,7 +5,6 @@ import json { Json }
 import server/db { Page, Tx }
 import server/http { SignedIn }
 import server/owned
-import server/row
 import server/verbs { Verbs }
 import ./access
 import ./branches
@@ -46,7 +45,7 @@ fn list_entries(
   paging: owned.Wanted<1000>,
 ) -> Page<EntryView> {
   branch = branches.find(edit tx, name).id.value
-  shifts = row.required(tx.one<Int>("select shifts from {access.branches()} where id = {branch}"))
+  shifts = spots.shift_count(edit tx, branch)
   var rows = access.history(branch), wanted = paging.page()
 
   // Any other text is left for the library to judge.

@@ -5,6 +5,7 @@
 // few in that `part` of the position have to shift, and a part is split before it grows large.
 import sql { Row }
 import server/db { Tx }
+import server/http { MaybeStaff }
 import server/row
 import ./access { Applied }
 
@@ -21,14 +22,35 @@ const part_size = 4000
 // The room that's opened at either end of a part.
 const spacing = 1 << 32
 
-pub data Room {
+// Returns free spots for all of `gaps`, which are in the history's order.
+pub fn open(edit tx: Tx, user: MaybeStaff<Text>, branch: Int, gaps: [Gap]) -> List<Spot> {
+  // Even a spot that shares a position uses one up, which `histories.length_bound` relies on.
+  end = row.required(tx.execute_one<Int>("""
+    update {access.kept_branches(user)} set next_position = next_position + {gaps.sum(gap => gap.size)}
+    where id = {branch} returning next_position
+    """))
+
+  room = make_room(edit tx, access.kept_history(user, branch), gaps, end)
+  if room.has_shifted {
+    tx.execute("update {access.kept_branches(user)} set shifts = shifts + 1 where id = {branch}")
+  }
+
+  room.free
+}
+
+// How many calls of `open` have shifted some of the branch's entries. A spot that was noted earlier
+// only holds while this stays the same.
+pub fn shift_count(edit tx: Tx, branch: Int) -> Int {
+  row.required(tx.one<Int>("select shifts from {access.branches()} where id = {branch}"))
+}
+
+data Room {
   free: List<Spot>,
   has_shifted: Bool,  // Whether some entries were given other spots, in the same order.
 }
 
-// Frees spots for all of `gaps`, which are in the history's order. Those at the end get the last
-// positions below `end`.
-pub fn open(edit tx: Tx, history: sql.Writable<Applied>, gaps: [Gap], end: Int) -> Room {
+// Spots at the end of the history get the last positions below `end`.
+fn make_room(edit tx: Tx, history: sql.Writable<Applied>, gaps: [Gap], end: Int) -> Room {
   has_shifted = split_largest(edit tx, history, gaps.filter_map(gap => gap.before))
   var room = Room { free: [], has_shifted }
   for gap in gaps {
