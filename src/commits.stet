@@ -6,9 +6,9 @@ import server/http { MaybeStaff, Request }
 import server/repeats
 import server/slots
 import server/verbs { Verbs }
-import ./applied
 import ./branches
 import ./database
+import ./log_order
 import ./messages
 import ./names { BranchName, CommitId }
 import ./patches
@@ -76,7 +76,7 @@ fn save(
   ids = contents.subjects.keys()
   branch = branch_name.map(name => find_branch(edit tx, user, name))
   recorded = patches.add_new(edit tx, user, contents.subjects)
-  entries = if branch is some(id) { applied.follow_log(edit tx, user, id, ids) } else { 0 }
+  entries = if branch is some(id) { log_order.follow_log(edit tx, user, id, ids) } else { 0 }
   tags.try_waiting(edit tx, recorded)
   tags.add(edit tx, user, ids, contents.tags)
   Imported { recorded: recorded.size, applied: entries, unlinked: tags.unlinked_of(edit tx, ids) }

@@ -1,4 +1,5 @@
-// The stored entries of a branch's history.
+// The stored entries of a branch's history, and their limit. applied.stet changes them by hand,
+// log_order.stet does for an import, and paging.stet lists them.
 import error
 import sql { Row }
 import server/db { Tx }
