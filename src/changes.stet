@@ -30,7 +30,7 @@ pub spec fn is_base(patch: Text, derivations: [Derivation]) -> Bool {
 }
 
 // The records give a patch two different changes, or no way back to a base.
-pub data Contradiction {}
+pub data Unresolvable {}
 
 // A base puts itself in, a copy makes its source's change, and a reversal makes the opposite one.
 spec fn fits_records(
@@ -93,7 +93,7 @@ pub fn resolve(patches: [Text], derivations: [Derivation]) -> Map<Text, Change> 
     }
   }
 
-  if not derivations.all(link => is_kept(link, changes)) { fail Contradiction {} }
+  if not derivations.all(link => is_kept(link, changes)) { fail Unresolvable {} }
   changes
 }
 

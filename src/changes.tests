@@ -31,9 +31,9 @@ test "a patch may have several sources if they agree" {
 }
 
 test "sources that disagree or go in a circle are refused" {
-  expect resolved("a b c", [copies("c", "a"), copies("c", "b")]) fails Contradiction {}
-  expect resolved("a b", [copies("b", "a"), undoes("b", "a")]) fails Contradiction {}
-  expect resolved("a b", [copies("a", "b"), copies("b", "a")]) fails Contradiction {}
+  expect resolved("a b c", [copies("c", "a"), copies("c", "b")]) fails Unresolvable {}
+  expect resolved("a b", [copies("b", "a"), undoes("b", "a")]) fails Unresolvable {}
+  expect resolved("a b", [copies("a", "b"), copies("b", "a")]) fails Unresolvable {}
 }
 
 test "a long chain of reversals alternates" {

@@ -258,8 +258,8 @@ pub fn Model.expect_report(self, found: Report, expected: Report) {
     // Otherwise the order of recording decides.
     for other_at, other in found.missing {
       if other_at != at and not kept.has((listed[other_at], listed[at])) { continue }
-      latest = @latest_turn(other, wanted, steps)
-      for above in listed[..at] { expect @earliest_turn(above, wanted, steps) <= latest }
+      latest = @latest_place(other, wanted, steps)
+      for above in listed[..at] { expect @earliest_place(above, wanted, steps) <= latest }
     }
   }
 }
@@ -280,8 +280,8 @@ fn Model.undoings(self, missing: [Repair], listed: [Effect]) -> List<(Effect, Ef
   found
 }
 
-// A repair's turn comes by the first recorded patch that's a reason for it, or is a follow-up.
-fn Model.latest_turn(self, repair: Repair, wanted: [Link], steps: [(Effect, Effect)]) -> Int {
+// A repair's place goes by the first recorded patch that's a reason for it, or is a follow-up.
+fn Model.latest_place(self, repair: Repair, wanted: [Link], steps: [(Effect, Effect)]) -> Int {
   effect = @effect(number(repair.patch))
   follow_ups = wanted.filter(fix => leads_to(@effect(fix.target), effect, steps))
   patches = repair.reasons.map(reason => number(reason.patch)) + follow_ups.map(fix => fix.patch)
@@ -289,7 +289,7 @@ fn Model.latest_turn(self, repair: Repair, wanted: [Link], steps: [(Effect, Effe
 }
 
 // It may come sooner, if an earlier copy of it, or of a follow-up, fixes some other bug.
-fn Model.earliest_turn(self, repair: Effect, wanted: [Link], steps: [(Effect, Effect)]) -> Int {
+fn Model.earliest_place(self, repair: Effect, wanted: [Link], steps: [(Effect, Effect)]) -> Int {
   fixes = wanted.filter(fix => leads_to(@effect(fix.patch), repair, steps))
   fixes.map(fix => fix.patch).min() else panic("each repair fixes something")
 }

@@ -139,12 +139,13 @@ fn level_repairs(fixes: [Fix]) -> Map<Change, Int> {
 fn with_waits(fixes: [Fix], waits: [Fix]) -> List<Fix> {
   claim every fix: Fix { result.has(fix) == (fixes.has(fix) or waits.has(fix)) }
 
-  var turns = Map<Change, Int>()
-  for at, fix in fixes { _ = turns.get_or_insert(fix.repair, at) }
+  // Where each repair's first record is among `fixes`.
+  var firsts = Map<Change, Int>()
+  for at, fix in fixes { _ = firsts.get_or_insert(fix.repair, at) }
 
   undoers = Set.of(waits.map(wait => wait.repair))
   (fixes + waits).sorted_by(fix => {
-    turn = turns.get(fix.repair) else panic("only a repair waits")
-    (turn, if undoers.has(fix.repair) and turns.get(fix.cause) is some(ahead) { ahead } else { 0 })
+    own = firsts.get(fix.repair) else panic("only a repair waits")
+    (own, if undoers.has(fix.repair) and firsts.get(fix.cause) is some(ahead) { ahead } else { 0 })
   })
 }
