@@ -7,15 +7,15 @@ import server/repeats
 import server/slots
 import server/verbs { Verbs }
 import ./branches
-import ./database
 import ./log_order
 import ./messages
 import ./names { BranchName, CommitId }
 import ./patches
+import ./record_writes
 import ./tags { Sent, Unlinked }
 
 pub fn add_routes(edit router: http.Router<Text>) {
-  router.with(http.Options { ..tags.limits, max_body: 8 << 20 }, group => {
+  router.with(http.Options { ..record_writes.limits, max_body: 8 << 20 }, group => {
     group.write("POST /commits", add_commits)
   })
 }
@@ -37,7 +37,7 @@ fn add_commits(user: MaybeStaff<Text>, request: Request, log: Log) -> Imported {
     repeats.key(request, whose: user.caller.id, text, compared: log)
   })
 
-  outcome = slots.run_when_free("imports", () => 1, tags.time_limit, () => {
+  outcome = slots.run_when_free("imports", () => 1, record_writes.time_limit, () => {
     db.transaction(tx => tx.once(key, same => save(edit same, user, contents, log.branch)))
   }) else fail error.new(504, "The import ran out of time before its turn came.")
 
@@ -72,7 +72,7 @@ fn save(
   contents: Contents,
   branch_name: BranchName?,
 ) -> Imported {
-  database.begin_records_write(edit tx)
+  record_writes.begin(edit tx)
   ids = contents.subjects.keys()
   branch = branch_name.map(name => find_branch(edit tx, user, name))
   recorded = patches.add_new(edit tx, user, contents.subjects)

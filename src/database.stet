@@ -1,7 +1,6 @@
 // The tables, and the lock on the records.
 import server/db { Tx }
 import server/idempotency_sql
-import ./planner
 
 pub type Migrations {}
 
@@ -135,14 +134,8 @@ pub Migrations is db.Schema {
   ]
 }
 
-// A write to the patches, links or tags calls this before it reads any of them.
-pub fn begin_records_write(edit tx: Tx) {
-  lock_records(edit tx)
-  planner.steer_write(edit tx, :cached_lookups)
-}
-
-// Such writes take turns across all servers, in the order that they come, so none conflicts with
-// another or is run again. This is only public for the claims in main.stet.
+// Writes to the patches, links or tags take turns across all servers, in the order that they come,
+// so none conflicts with another or is run again.
 pub fn lock_records(edit tx: Tx) {
   // A lock belongs to the whole database, which another installation may share.
   tx.execute("select pg_advisory_xact_lock(hashtext('records in ' || current_schema()))")

@@ -9,13 +9,13 @@ import server/row_ids { Id }
 import server/verbs { Verbs }
 import ./access { Patches }
 import ./changes { Change }
-import ./database
 import ./links { Kind, Link }
 import ./names { PatchId }
+import ./record_writes
 import ./tags
 
 pub fn add_routes(edit router: http.Router<Text>) {
-  router.with(tags.limits, group => {
+  router.with(record_writes.limits, group => {
     group.change("POST /patches", add_patch)
     group.change("PUT /patches/:id/:kind/:target", add_link)
     group.change("DELETE /patches/:id/:kind/:target", retract_link)
@@ -50,7 +50,7 @@ data NewPatch is Json {
 data Added is Json, Row { id: Id<Patches> }
 
 fn add_patch(user: MaybeStaff<Text>, edit tx: Tx, new: NewPatch) -> Created<Added> {
-  database.begin_records_write(edit tx)
+  record_writes.begin(edit tx)
   added = tx.execute_one<Added>("""
     insert into {access.writable_patches()} (id, subject, base, is_reversal, recorded_by)
     values ({new.id}, {new.subject}, {new.id}, false, {access.account_id(user.caller)})
@@ -140,14 +140,14 @@ fn patches_of(found: [Link], kind: Kind) -> List<Text> {
 }
 
 fn add_link(user: MaybeStaff<Text>, edit tx: Tx, id: PatchId, kind: Kind, target: PatchId) {
-  database.begin_records_write(edit tx)
+  record_writes.begin(edit tx)
   link = Link { patch: find(edit tx, id).id, kind, target: find(edit tx, target).id }
   moved = links.add(edit tx, user, link)
   tags.follow_link(edit tx, link, moved)
 }
 
 fn retract_link(user: MaybeStaff<Text>, edit tx: Tx, id: PatchId, kind: Kind, target: PatchId) {
-  database.begin_records_write(edit tx)
+  record_writes.begin(edit tx)
   links.retract(edit tx, user, Link { patch: id, kind, target })
 }
 

@@ -11,7 +11,7 @@ import sql { Row }
 import server/db { Tx }
 
 pub table Search | may_scan: Bool | plan_cache_mode: Str {
-  // For a write to the records, which `database.begin_records_write` sets. It finds rows by their
+  // For a write to the records, which `record_writes.begin` sets. It finds rows by their
   // keys in many short statements, so their plans are worth keeping from call to call.
   cached_lookups | false          | "auto"
 

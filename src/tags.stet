@@ -17,11 +17,6 @@ import ./names
 
 pub fn add_routes(edit router: http.Router<Text>) { router.query("GET /unlinked", list_unlinked) }
 
-// For a route that may try tags, or wait for one that does. Any number of them may be waiting, and
-// they mustn't make it fail.
-pub const limits = http.Options { cpu: 3s, memory: 1 << 30, time_limit }
-pub const time_limit = 20m
-
 pub type Why = waiting | ambiguous | circular | two_changes | fixes_itself
 pub Why is Json
 pub Why is Row
