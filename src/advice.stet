@@ -153,10 +153,13 @@ fn describe(
 
   change = chosen.change
   own_fixes = by_repair.get(change) else panic("each repair fixes something")
+
+  // Urgency is found for one repair at a time, since a set of them all would add to a report's peak
+  // of memory.
   Repair {
     patch: chosen.id,
     subject: chosen.subject,
-    urgent: makers.get(change) is some(patches) and patches.any(patch => patch.is_marked),
+    urgent: makers.get(change) is some(patches) and urgent_changes(patches).has(change),
     copies: ids_where(makers, change, other => other.id != chosen.id),
     undone_by: ids_where(makers, change.opposite(), other => other.undoes),
     undone_here_by: if change.is_reversal { none } else { standing.made_by(change.opposite()) },
