@@ -18,6 +18,14 @@ pub fn Change.opposite(self) -> Change {
 // the change `cause`.
 pub data Fix { patch: Text, target: Text, repair: Change, cause: Change }
 
+// A fix's two changes, as a statement returns them. Two fields of the type Change would have the
+// same columns, so the cause's are written out.
+pub data StoredEnds is Row { repair: Change, cause: Text, cause_is_reversal: Bool }
+
+pub fn StoredEnds.repair_and_cause(self) -> (Change, Change) {
+  (@repair, Change { base: @cause, is_reversal: @cause_is_reversal })
+}
+
 // The record that `patch` copies `source`, or undoes it.
 pub data Derivation is Row { patch: Text, source: Text, undoes: Bool }
 

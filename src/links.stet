@@ -7,7 +7,7 @@ import sql { Row }
 import server/db { Tx }
 import server/http { MaybeStaff }
 import ./access { Links }
-import ./changes { Change, Derivation }
+import ./changes { Change, Derivation, StoredEnds }
 import ./contradictions { Contradiction, Nearby }
 
 pub type Kind = fixes | copies | undoes
@@ -77,7 +77,6 @@ pub fn retract(edit tx: Tx, user: MaybeStaff<Text>, link: Link) {
 fn ends_of(links: [Link]) -> List<Text> { links.flat_map(link => [link.patch, link.target]) }
 
 data StoredChange is Row { id: Text, change: Change }
-data FixedChange is Row { repair: Change, cause: Text, cause_is_reversal: Bool }
 
 // In these statements, `offset 0` makes each step a lookup by index, as planner.stet explains.
 fn load_nearby(edit tx: Tx, new: [Link]) -> Nearby {
@@ -90,7 +89,7 @@ fn load_nearby(edit tx: Tx, new: [Link]) -> Nearby {
       and is_reversal
     """)
 
-  fixes = tx.all<FixedChange>("""
+  fixes = tx.all<StoredEnds>("""
     select distinct fixer.base, fixer.is_reversal,
       fixed.base as cause, fixed.is_reversal as cause_is_reversal
     from {patches} fixer,
@@ -101,9 +100,7 @@ fn load_nearby(edit tx: Tx, new: [Link]) -> Nearby {
 
   Nearby {
     changes: Map.of(stored, patch => (patch.id, patch.change)),
-    fixes: fixes.map(fix => {
-      (fix.repair, Change { base: fix.cause, is_reversal: fix.cause_is_reversal })
-    }),
+    fixes: fixes.map(ends => ends.repair_and_cause()),
     paths: load_paths(edit tx, new),
   }
 }

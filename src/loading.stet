@@ -5,7 +5,7 @@ import server/db { Tx }
 import server/http { Request }
 import ./access { Applied }
 import ./advice { Candidate }
-import ./changes { Change, Derivation, Fix }
+import ./changes { Change, Derivation, Fix, StoredEnds }
 import ./histories
 import ./planner
 import ./standing { Standing, Step }
@@ -91,13 +91,7 @@ pub fn load_causes(edit tx: Tx, branch_ids: [Int]) -> List<Change> {
     """)
 }
 
-data FixRow is Row {
-  patch: Text,
-  target: Text,
-  repair: Change,
-  cause: Text,
-  cause_is_reversal: Bool,
-}
+data StoredFix is Row { patch: Text, target: Text, ends: StoredEnds }
 
 // Loads the fixes of `causes`, the fixes of those fixes, and so on, oldest patch first. Copies
 // often repeat a fix between the same two changes, and only the first of those is loaded.
@@ -107,7 +101,7 @@ pub fn load_fixes(edit tx: Tx, causes: [Change]) -> List<Fix> {
   planner.steer_report(edit tx, :lookups)
   (recorded, links) = (access.patches(), access.links())
   (bases, reversals) = (causes.map(cause => cause.base), causes.map(cause => cause.is_reversal))
-  rows = tx.all<FixRow>("""
+  rows = tx.all<StoredFix>("""
     with recursive found as (
       select base collate "C", is_reversal, '' collate "C" as patch, '' collate "C" as target,
         '' collate "C" as cause, false as cause_is_reversal, 0::bigint as first, 0::bigint as second
@@ -131,8 +125,8 @@ pub fn load_fixes(edit tx: Tx, causes: [Change]) -> List<Fix> {
     """)
 
   rows.map(row => {
-    cause = Change { base: row.cause, is_reversal: row.cause_is_reversal }
-    Fix { patch: row.patch, target: row.target, repair: row.repair, cause }
+    (repair, cause) = row.ends.repair_and_cause()
+    Fix { patch: row.patch, target: row.target, repair, cause }
   })
 }
 
