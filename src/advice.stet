@@ -159,7 +159,7 @@ fn describe(
   Repair {
     patch: chosen.id,
     subject: chosen.subject,
-    urgent: makers.get(change) is some(patches) and urgent_changes(patches).has(change),
+    urgent: makers.get(change) is some(patches) and not urgent_changes(patches).is_empty(),
     copies: ids_where(makers, change, other => other.id != chosen.id),
     undone_by: ids_where(makers, change.opposite(), other => other.undoes),
     undone_here_by: if change.is_reversal { none } else { standing.made_by(change.opposite()) },
