@@ -8,7 +8,7 @@ import pathlib
 import sys
 
 sys.path.append(str(pathlib.Path(__file__).parent.parent / "test"))
-from service import call, running, sql, timed
+from service import call, missing, running, sql, timed
 
 # Of 700,000 originals, those from 30,001 to 150,000 each fix the one 30,000 before. Ten branches
 # have each applied their own copies of the first 30,000, so each lacks 120,000 repairs. The
@@ -48,10 +48,6 @@ analyze patch, link;
 
 def original(number):
     return hashlib.md5(str(number).encode()).hexdigest()
-
-
-def missing(branch):
-    return [repair["patch"] for repair in call("GET", f"/branches/{branch}/missing")["missing"]]
 
 
 with running() as server:

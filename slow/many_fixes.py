@@ -7,7 +7,7 @@ import pathlib
 import sys
 
 sys.path.append(str(pathlib.Path(__file__).parent.parent / "test"))
-from service import call, load_entries, running, sql, timed
+from service import call, load_entries, missing_repairs, running, sql, timed
 
 FIXES = 350_000
 
@@ -24,9 +24,8 @@ insert into branch (name, keeper) values ('old', 1);
 HISTORY = f"select 1, n, lpad(md5((2 * n)::text), 40, '0') from generate_series(0, {FIXES - 1}) n"
 
 
-def missing():
-    report = call("GET", "/branches/old/missing", timeout=130)
-    return [(repair["patch"], repair["urgent"]) for repair in report["missing"]]
+def urgency_of_repairs():
+    return [(repair["patch"], repair["urgent"]) for repair in missing_repairs("old", timeout=130)]
 
 
 with running():
@@ -34,11 +33,11 @@ with running():
         sql(RECORDS)
         load_entries(HISTORY)
     with timed("report all of the repairs"):
-        usual = missing()
+        usual = urgency_of_repairs()
         assert len(usual) == FIXES
     with timed("count them on a page"):
         assert call("GET", "/branches", timeout=130)["items"][0]["missing_count"] == FIXES
 
     sql(f"insert into mark select patch, 1 from link where patch <> '{usual[0][0]}'")
     with timed("report them with all but the first urgent"):
-        assert missing() == [(patch, True) for patch, _ in usual[1:]] + usual[:1]
+        assert urgency_of_repairs() == [(patch, True) for patch, _ in usual[1:]] + usual[:1]

@@ -8,7 +8,7 @@ import sys
 import time
 
 sys.path.append(str(pathlib.Path(__file__).parent.parent / "test"))
-from service import call, running
+from service import call, history, running
 
 ENTRIES = "/branches/long/applied"
 PATCH = "p" * 100
@@ -38,10 +38,4 @@ with running():
         assert max(times) < 10
     call("POST", ENTRIES, {"patches": [PATCH], "before": target}, 409)
 
-    found, page = [], call("GET", ENTRIES)
-    while True:
-        found += [entry["id"] for entry in page["items"]]
-        if not page.get("next"):
-            break
-        page = call("GET", f"{ENTRIES}?after={page['next']}")
-    assert found == expected
+    assert [entry["id"] for entry in history("long")] == expected

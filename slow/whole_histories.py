@@ -7,7 +7,7 @@ import pathlib
 import sys
 
 sys.path.append(str(pathlib.Path(__file__).parent.parent / "test"))
-from service import call, load_entries, running, sql, timed
+from service import call, load_entries, missing, running, sql, timed
 
 # Every tenth patch fixes the one 30,005 before. Branch b has 2,000,000 of them, after the first
 # 1,000 * b, so it lacks 1,000 - 100 * b repairs.
@@ -30,7 +30,7 @@ with running():
         sql(RECORDS)
         load_entries(HISTORIES)
     with timed("report on one of them"):
-        assert len(call("GET", "/branches/b0/missing")["missing"]) == 1000
+        assert len(missing("b0")) == 1000
     with timed("list them all on a page"):
         page = call("GET", "/branches", timeout=130)
         assert [branch["missing_count"] for branch in page["items"]] == list(range(1000, 0, -100))
@@ -41,4 +41,4 @@ with running():
             insert into applied (branch, position, patch) select 11, position, patch from applied where branch = 1;
             """)
     with timed("report on that"):
-        assert len(call("GET", "/branches/new/missing")["missing"]) == 1000
+        assert len(missing("new")) == 1000

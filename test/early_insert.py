@@ -2,7 +2,7 @@
 """Adds a forgotten patch at the start of a long history, which has to be quick."""
 import time
 
-from service import call, load_entries, running, timed
+from service import call, load_entries, missing, running, timed
 
 ENTRIES = "/branches/long/applied"
 HISTORY = "select 1, n, case n when 0 then 'kr' else 'other' end from generate_series(0, 1499999) n"
@@ -19,10 +19,6 @@ def first_entries(count):
     return [(entry["id"], entry["patch"]) for entry in call("GET", f"{ENTRIES}?limit={count}")["items"]]
 
 
-def missing():
-    return [repair["patch"] for repair in call("GET", "/branches/long/missing")["missing"]]
-
-
 with running():
     for id, links in [("k", {}), ("kr", {"undoes": "k"}), ("kf", {"fixes": ["k"]}), ("other", {})]:
         call("POST", "/patches", {"id": id, "subject": "S", **links}, 201)
@@ -34,9 +30,9 @@ with running():
     with timed("add a patch before the first entry"):
         [first] = add(["k"], reversal)
     assert first_entries(3) == [(first, "k"), (reversal, "kr"), (second, "other")]
-    assert missing() == []
+    assert missing("long") == []
 
     with timed("add it again, before the third"):
         [third] = add(["k"], second)
     assert first_entries(4) == [(first, "k"), (reversal, "kr"), (third, "k"), (second, "other")]
-    assert missing() == ["kf"]
+    assert missing("long") == ["kf"]

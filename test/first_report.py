@@ -2,7 +2,7 @@
 """The reports are quick straight after a first import."""
 import hashlib
 
-from service import call, commit, empty_tables, report, running, send_commits, timed
+from service import call, commit, empty_tables, report, running, send_log, timed
 
 
 def sha1(number):
@@ -15,8 +15,7 @@ with running():
         with timed(f"send a first log of {count:,} commits"):
             call("POST", "/branches", {"name": "x"}, 201)
             log = [commit(sha1(n), [f"Fixes: {sha1(n - 5)[:12]}"] if n % 10 == 9 else []) for n in range(count)]
-            for start in range(0, count, 1000):
-                send_commits(log[start:start + 1000], branch="x")
+            send_log(log, branch="x")
         with timed("report on it at once"):
             assert report("/branches/x/missing")["missing"] == []
             assert [branch["missing_count"] for branch in report("/branches")["items"]] == [0]

@@ -4,17 +4,11 @@ import json
 import random
 from concurrent.futures import ThreadPoolExecutor
 
-from service import call, commit, commit_id, running, send_commits, sql, timed
+from service import all_pages, call, commit, commit_id, missing, running, send_commits, send_log, sql, timed
 
 
 def unlinked():
-    tags, query = [], ""
-    while True:
-        page = call("GET", f"/unlinked{query}")
-        tags += page["items"]
-        if "next" not in page:
-            return tags
-        query = f"?after={page['next']}"
+    return all_pages("/unlinked")
 
 
 def link_count(commits):
@@ -43,7 +37,7 @@ with running(), ThreadPoolExecutor(20) as pool:
             assert len(send_commits(batch)["unlinked"]) == 1000
         assert [tag["patch"] for tag in unlinked()] == [fix["id"] for fix in fixes]
         send_commits([commit("f" * 40)], branch="old")
-        assert unlinked() == [] and len(call("GET", "/branches/old/missing")["missing"]) == 2000
+        assert unlinked() == [] and len(missing("old")) == 2000
 
     with timed("send 8 MiB, of commits and then of lines"):
         log = chain("large", 1000)
@@ -72,14 +66,12 @@ with running(), ThreadPoolExecutor(20) as pool:
         named = [one["id"] for one in fixes + log] + [commit_id("later", n) for n in range(2000)]
         reply = send_commits([commit("4" * 40, [f"Fixes: {id}" for id in named])])
         assert [tag["hash"] for tag in reply["unlinked"]] == named[3000:]
-        for start in [3000, 4000]:
-            send_commits([commit(id) for id in named[start:start + 1000]])
+        send_log([commit(id) for id in named[3000:]])
         assert unlinked() == []
 
     with timed("send a chain of 3,000, newest first"):
         log = chain("backward", 3000)[::-1]
-        for start in range(0, 3000, 1000):
-            send_commits(log[start:start + 1000])
+        send_log(log)
         assert link_count(log) == 14982 and unlinked() == []
 
     with timed("race a shuffled chain in twenty calls"):
@@ -96,8 +88,7 @@ with running(), ThreadPoolExecutor(20) as pool:
 
     with timed("link 12,000 tags that waited for a patch that's recorded by hand"):
         copies = [commit(commit_id("copy", n), ["commit eeeeeee upstream"]) for n in range(12000)]
-        for start in range(0, 12000, 1000):
-            send_commits(copies[start:start + 1000])
+        send_log(copies)
 
         # Meanwhile, other writes keep coming.
         waking = pool.submit(call, "POST", "/patches", {"id": "e" * 40, "subject": "S"}, 201)

@@ -15,7 +15,8 @@ from generate_series(0, 299999) n
 """
 
 
-def send(ids):
+def import_ids(ids):
+    """Returns how many entries it added."""
     return send_commits([commit(id) for id in ids], branch="long")["applied"]
 
 
@@ -30,7 +31,7 @@ def entries_last_written():
 
 def interleave(name, listed):
     log = [id for at, old in enumerate(listed) for id in [commit_id(name, at), old]]
-    assert send(log) == len(listed) and order_of(log) == log
+    assert import_ids(log) == len(listed) and order_of(log) == log
 
 
 with running():
@@ -52,4 +53,4 @@ with running():
     with timed("move 1,000 entries from all along it"):
         log = [f"{n:040}" for n in random.Random(1).sample(range(300_000), 1000)]
         for order in [log, log[::-1], sorted(log)]:
-            assert send(order) == 0 and order_of(log) == order
+            assert import_ids(order) == 0 and order_of(log) == order

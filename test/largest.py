@@ -2,7 +2,7 @@
 """Sends the built program its largest requests, long chains of links, and many writes at once."""
 from concurrent.futures import ThreadPoolExecutor
 
-from service import call, running, timed
+from service import call, missing, running, timed
 
 COUNT = 1000
 REVERSALS = 201
@@ -12,10 +12,6 @@ copy_ids = [f"c{number:099}" for number in range(COUNT)]
 
 def add_patch(id, **links):
     call("POST", "/patches", {"id": id, "subject": "\N{PENGUIN}" * 1000, **links}, 201)
-
-
-def missing(branch):
-    return [repair["patch"] for repair in call("GET", f"/branches/{branch}/missing")["missing"]]
 
 
 with running(), ThreadPoolExecutor(8) as pool:

@@ -2,7 +2,7 @@
 """A report's memory mustn't grow with the length of a history, nor a page's with its branches."""
 import os
 
-from service import call, load_entries, running, sql, timed
+from service import call, load_entries, missing, running, sql, timed
 
 # Each branch has 30,000 patches that no other has, with the longest ids, and lacks a fix for one.
 RECORDS = """
@@ -30,7 +30,7 @@ with running():
     with timed("load ten histories"):
         sql(RECORDS)
     with timed("report on each"):
-        counts = [len(call("GET", f"/branches/b{b}/missing")["missing"]) for b in range(10)]
+        counts = [len(missing(f"b{b}")) for b in range(10)]
         assert counts == [1] * 10
     with timed("list them all on a page"):
         assert [branch["missing_count"] for branch in call("GET", "/branches")["items"]] == counts
@@ -41,7 +41,7 @@ with running():
             patch = f"lpad(({number})::text, 100, '0')"
             load_entries(f"select {branch}, n, {patch} from generate_series(0, 299999) n")
     with timed("report on each long history, and list them on a page"):
-        counts = [len(call("GET", f"/branches/a-{name}/missing")["missing"]) for name in LONG]
+        counts = [len(missing(f"a-{name}")) for name in LONG]
         assert counts == [10, 0, 1]
         page = call("GET", "/branches")["items"]
         assert [branch["missing_count"] for branch in page] == counts + [1] * 7

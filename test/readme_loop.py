@@ -10,7 +10,7 @@ import subprocess
 import tempfile
 import zlib
 
-from service import TOKEN, call, history, running, send_commits, sql, timed
+from service import TOKEN, call, history, missing, running, send_log, sql, timed
 
 README = (pathlib.Path(__file__).resolve().parent.parent / "README.md").read_text()
 [API] = re.findall(r"^    api\(\) .*\n", README, re.M)
@@ -43,11 +43,9 @@ class Repository:
         return id
 
     def send_directly(self, ids):
-        for start in range(0, len(ids), 1000):
-            commits = [{"id": id, "message": self.messages[id]} for id in ids[start:start + 1000]]
-            send_commits(commits, branch="6.1.y")
+        send_log([{"id": id, "message": self.messages[id]} for id in ids], branch="6.1.y")
 
-    def send(self):
+    def run_loop(self):
         """Returns each reply's counts of what was recorded and applied."""
         self.git("update-ref", "refs/heads/linux-6.1.y", self.log[-1])
         script = API.replace("8080", os.environ["PORT"]) + LOOP
@@ -86,14 +84,14 @@ with running():
         repository = start_afresh("two")
         a = repository.commit("A\n")
         b = repository.commit(f"B\n\nFixes: {a}")
-        assert repository.send() == [(2, 2)]
+        assert repository.run_loop() == [(2, 2)]
         assert call("GET", f"/patches/{b}")["fixes"] == [a]
 
     with timed("send a log of one commit"):
         for message in ["A\n", "A"]:
             repository = start_afresh("one")
             repository.commit(message)
-            assert repository.send() == [(1, 1)]
+            assert repository.run_loop() == [(1, 1)]
 
     with timed("send the last 1,500 commits, and then all 3,500"):
         repository = start_afresh("long")
@@ -103,11 +101,11 @@ with running():
             repository.commit(f"Commit {number}" + ("" if number in (1000, 1999, 2000) else "\n"))
         repository.commit(f"R\n\nThis reverts commit {b}")
         repository.send_directly(repository.log[-1500:])
-        repository.send()
+        repository.run_loop()
         entries = history("6.1.y")
         assert [entry["patch"] for entry in entries] == repository.log
-        assert [repair["patch"] for repair in call("GET", f"{BRANCH}/missing")["missing"]] == [b]
-        assert set(repository.send()) == {(0, 0)} and history("6.1.y") == entries
+        assert missing("6.1.y") == [b]
+        assert set(repository.run_loop()) == {(0, 0)} and history("6.1.y") == entries
 
     with timed("send drawn logs, of the sizes around a call's, after drawn parts of them"):
         for seed, size in enumerate([1, 2, 3, 5, 8] * 4 + [998, 999, 1000, 1001, 1999, 2000]):
@@ -115,6 +113,6 @@ with running():
             expected = [draw_commit(draw, repository) for _ in range(size)]
             for _ in range(seed % 3):
                 repository.send_directly(draw.sample(repository.log, draw.randrange(size)))
-            repository.send()
+            repository.run_loop()
             assert [entry["patch"] for entry in history("6.1.y")] == repository.log, seed
             assert sorted(recorded(repository.log)) == sorted(expected), seed

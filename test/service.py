@@ -45,18 +45,40 @@ def send_commits(commits, **fields):
     return call("POST", "/commits", {"commits": commits, **fields}, timeout=20)
 
 
+def send_log(commits, **fields):
+    """Sends any number, a thousand to a call. Returns how many seconds the slowest call took."""
+    slowest = 0
+    for first in range(0, len(commits), 1000):
+        start = time.monotonic()
+        send_commits(commits[first:first + 1000], **fields)
+        slowest = max(slowest, time.monotonic() - start)
+    return slowest
+
+
 def report(path):
     """It should take about a second. This leaves room for a busy machine."""
     return call("GET", path, timeout=10)
 
 
-def history(branch):
-    page = call("GET", f"/branches/{branch}/applied")
-    entries = page["items"]
+def missing_repairs(branch, **options):
+    return call("GET", f"/branches/{branch}/missing", **options)["missing"]
+
+
+def missing(branch):
+    return [repair["patch"] for repair in missing_repairs(branch)]
+
+
+def all_pages(path):
+    page = call("GET", path)
+    items = page["items"]
     while "next" in page:
-        page = call("GET", f"/branches/{branch}/applied?after={page['next']}")
-        entries += page["items"]
-    return entries
+        page = call("GET", f"{path}?after={page['next']}")
+        items += page["items"]
+    return items
+
+
+def history(branch):
+    return all_pages(f"/branches/{branch}/applied")
 
 
 def sql(statements):
