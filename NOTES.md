@@ -37,6 +37,8 @@
 21. No write of mine is refused for conflicting with others, however many servers share the database.
 
 ## Other rules
+These are the ones that SPEC.md and README.md, with its reference in API.md, leave out.
+
 ### Patches and links
 - A patch is never deleted, and its subject doesn't change.
 - A link has to name recorded patches. Outside a tag, ids are compared exactly, so a short hash isn't
@@ -46,11 +48,9 @@
 - One patch can't copy or undo several different changes, as a squashed backport does, and the second
   link is refused. Record one patch for each part, such as `abc123.1`.
 - A link is refused if it would make a change its own fix, as when a copy of a patch also fixes it.
-  That includes the changes of the copies and reversals that the link carries along. Earlier builds
-  missed those. A change that they left fixing itself gets `fixes_itself` for any new link from one
-  of its patches, or from a new copy, until a link that caused it is retracted.
+  That includes the changes of the copies and reversals that the link carries along.
 - A link belongs to whoever first recorded it. Retracting it is refused if that would leave some
-  patch with two sources that disagree, so retract that patch's second link first.
+  patch with two sources that disagree, so that patch's second link has to go first, whoever owns it.
 
 ### Histories
 - A branch has only what its history lists. Nothing is inherited from the release that it forked from.
@@ -64,7 +64,6 @@
 - A reversal is a repair only if it's recorded as a fix, and is missing only where its target is in
   effect. So a list never says to apply a patch and then undo it.
 - A patch that undoes a reversal doesn't start a withdrawal, even if it's recorded as a fix.
-- A patch's affected branches come in one reply.
 
 ### The order of a list
 - The usual order is that in which the fixing patches were recorded, except that each repair moves

@@ -2,19 +2,16 @@
 """Runs README.md's loop for sending a log, just as it's printed, on real repositories."""
 import hashlib
 import json
-import os
 import pathlib
 import random
-import re
 import subprocess
 import tempfile
 import zlib
 
-from service import TOKEN, call, history, missing, running, send_log, sql, timed
+import readme
+from service import call, history, missing, running, send_log, sql, timed
 
-README = (pathlib.Path(__file__).resolve().parent.parent / "README.md").read_text()
-[API] = re.findall(r"^    api\(\) .*\n", README, re.M)
-[LOOP] = re.findall(r"^    git rev-list .*\n(?:    .*\n)*", README, re.M)
+SEND_LOG = readme.function("api") + readme.function("send_log") + "send_log linux-6.1.y 6.1.y"
 BRANCH = "/branches/6.1.y"
 
 
@@ -48,10 +45,7 @@ class Repository:
     def run_loop(self):
         """Returns each reply's counts of what was recorded and applied."""
         self.git("update-ref", "refs/heads/linux-6.1.y", self.log[-1])
-        script = API.replace("8080", os.environ["PORT"]) + LOOP
-        environment = {**os.environ, "TOKEN": TOKEN}
-        output = subprocess.check_output(["sh", "-c", script], cwd=self.folder.name, env=environment)
-        replies = json.loads(b"[" + re.sub(rb"}\s*{", b"},{", output) + b"]")
+        replies = map(json.loads, readme.run(SEND_LOG, self.folder.name).splitlines())
         return [(reply["recorded"], reply["applied"]) for reply in replies]
 
 
